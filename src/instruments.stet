@@ -1,0 +1,56 @@
+// Turns the hidden magma into the noisy numbers that the mayor sees.
+import ./volcano { Bearing, Noise, Week }
+
+// An instrument's answer. The truth is never more than `margin` from `value`.
+pub data Estimate { value: Size, margin: Size }
+
+pub data Reading { depth: Estimate, gas: Estimate, swelling: Estimate, bearing: Estimate }
+
+pub data Margins { depth: Size, gas: Size, swelling: Size, bearing: Size }
+
+// The margins of error of instruments that are worth this many crowns.
+pub fn margins(worth: Size) -> Margins {
+  Margins {
+    depth: narrowed(3000, worth),
+    gas: narrowed(45, worth),
+    swelling: narrowed(45, worth),
+    bearing: narrowed(170, worth),
+  }
+}
+
+// The first 600 crowns halve a margin, and it takes 1,200 more to halve it again.
+fn narrowed(widest: Size, worth: Size) -> Size { (widest * 600).ceil_div(600 + worth) }
+
+pub proof fn money_never_widens_a_margin(less: Size, more: Size) {
+  require less <= more
+  claim margins(more).depth <= margins(less).depth
+  claim margins(more).gas <= margins(less).gas
+  claim margins(more).swelling <= margins(less).swelling
+  claim margins(more).bearing <= margins(less).bearing
+}
+
+pub fn measure(week: Week, worth: Size) -> Reading {
+  claim (result.depth.value - week.magma.depth).abs() <= result.depth.margin
+  claim (result.gas.value - week.magma.gas).abs() <= result.gas.margin
+  claim (result.swelling.value - week.magma.swelling).abs() <= result.swelling.margin
+  claim degrees_apart(result.bearing.value, week.magma.bearing) <= result.bearing.margin
+
+  margin = margins(worth)
+  Reading {
+    depth: estimate(week.magma.depth, week.noises.depth, margin.depth),
+    gas: estimate(week.magma.gas, week.noises.gas, margin.gas),
+    swelling: estimate(week.magma.swelling, week.noises.swelling, margin.swelling),
+    bearing: estimate_bearing(week.magma.bearing, week.noises.bearing, margin.bearing),
+  }
+}
+
+// A dial stops at zero.
+fn estimate(truth: Size, noise: Noise, margin: Size) -> Estimate {
+  Estimate { value: max(truth + margin * noise / 100, 0), margin }
+}
+
+fn estimate_bearing(truth: Bearing, noise: Noise, margin: Size) -> Estimate {
+  Estimate { value: (truth + margin * noise / 100).floor_mod(360), margin }
+}
+
+spec fn degrees_apart(a: Int, b: Int) -> Int { min((a - b).abs(), 360 - (a - b).abs()) }
