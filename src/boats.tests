@@ -1,0 +1,19 @@
+test "the ferry is free, and each other boat has a price" {
+  expect fleet(each(0, 119)).map(boat => boat.name) == ["Patience"]
+  expect fleet(120).map(boat => boat.name) == ["Patience", "Petrel"]
+  expect seats(fleet(1000)) == 178
+}
+
+test "no two boats share a name" {
+  names = fleet(4000).map(boat => boat.name)
+  expect Set.of(names).size == names.size
+}
+
+test "a party sails together or not at all" {
+  var crossings = empty_crossings(fleet(120))
+  expect board(edit crossings, 47) and board(edit crossings, 15)
+  expect not board(edit crossings, 4)
+  expect board(edit crossings, 3) and board(edit crossings, 3)
+  expect not board(edit crossings, 1)
+  expect crossings.map(trip => trip.passengers) == [50, 18]
+}
