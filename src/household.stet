@@ -25,11 +25,42 @@ pub data Alarm {
 // is how much harder at harvest time.
 pub data Family { name: Text, village: Village, members: Members, roots: Percent, stake: Percent }
 
+// What a household can see for itself once a rumble is over. The quay may be struck by a wave.
+pub data Aftermath { has_erupted: Bool, is_village_struck: Bool, is_quay_struck: Bool }
+
+// What a rumble came to for one household. Enough `hardship` drives it off the island.
+pub table Experience | trust_change: Int | hardship: Size {
+  left_in_peace      | 3                 | 0
+  packed_for_nothing | -2                | 0
+  left_on_a_watch    | -5                | 5
+  ignored_the_order  | -8                | 0
+  fled_for_nothing   | -12               | 10
+  lost_the_harvest   | -18               | 20
+  spared             | -4                | 5
+  saved              | 25                | 10
+  forewarned         | 10                | 10
+  should_have_gone   | 15                | 10
+  stranded           | -10               | 20
+  unwarned           | -25               | 20
+}
+
+pub data Memory { year: Int, experience: Experience }
+
 pub type Household {
   pub readonly family: Family,
   pub readonly place: Place,
   pub readonly alarm: Alarm = Alarm {},
   pub readonly trust: Percent = first_trust,
+  pub readonly memories: List<Memory> = [],
+}
+  // Its trust comes from its own memories and from nothing else, and only looking back adds one.
+  claim @trust == trust_from(@memories)
+  claim every method except [look_back] { @memories == old @memories }
+  claim every method { @family == old @family }
+
+spec fn trust_from(memories: [Memory]) -> Int {
+  latest = memories.last() else return first_trust
+  (trust_from(memories[..memories.size - 1]) + latest.experience.trust_change).clamp(0, 100)
 }
 
 pub fn Household.new(family: Family, place: Place) -> Household { Household { family, place } }
@@ -70,6 +101,10 @@ pub fn Household.face_week(edit self, outlook: Outlook, road_room: Size) {
       Place.home
     }
 
+  // It remembers an order until it looks back, even if the order is lifted.
+  claim (@alarm.highest is :evacuate)
+    == (outlook.warning is :evacuate or (old @alarm).highest is :evacuate)
+
   wants_to_leave = @wants_to_leave(outlook)
   is_leaving = wants_to_leave and @family.members <= road_room
   if is_leaving { @place = :quay }
@@ -98,6 +133,65 @@ pub fn Household.move_to(edit self, place: Place) {
   proved require can_move(@place, place)
 
   @place = place
+}
+
+fn Household.experience(self, seen: Aftermath) -> Experience {
+  if @place is :quay and seen.is_quay_struck { return :stranded }
+  if seen.is_village_struck { @experience_of_disaster() } else { @experience_of_safety(seen) }
+}
+
+fn Household.experience_of_disaster(self) -> Experience {
+  if @place is not :home {
+    return match @alarm.highest {
+      :calm => :unwarned
+      :watch => :forewarned
+      :evacuate => :saved
+    }
+  }
+
+  if @alarm.latest is not :evacuate { return :unwarned }
+  if @alarm.is_stuck { :stranded } else { :should_have_gone }
+}
+
+fn Household.experience_of_safety(self, seen: Aftermath) -> Experience {
+  has_left = @place is not :home
+  match @alarm.highest {
+    :calm => :left_in_peace
+    :watch => if has_left { :left_on_a_watch } else { :packed_for_nothing }
+    :evacuate if seen.has_erupted => :spared
+    :evacuate if not has_left => :ignored_the_order
+    :evacuate => if @alarm.has_left_harvest { :lost_the_harvest } else { :fled_for_nothing }
+  }
+}
+
+// Judges the mayor on the rumble that has just ended.
+pub fn Household.look_back(edit self, year: Int, seen: Aftermath) {
+  claim @memories == old @memories + [Memory { year, experience: (old self).experience(seen) }]
+  claim @place == old @place and @alarm == Alarm {}
+
+  // A needless order always costs trust, for as long as there's any to lose.
+  claim if (old @alarm).highest is :evacuate and not seen.is_village_struck {
+    @trust < old @trust or @trust == 0
+  }
+
+  // Nobody holds it against the mayor that they were left in peace, or got away in time.
+  claim if (old @alarm).highest is :calm and not seen.is_village_struck and @place is :home {
+    @trust >= old @trust
+  }
+
+  claim if (old @alarm).highest is :evacuate and seen.is_village_struck and @place is :mainland {
+    @trust >= old @trust
+  }
+
+  experience = @experience(seen)
+  @memories.push(Memory { year, experience })
+  @trust = (@trust + experience.trust_change).clamp(0, 100)
+  @alarm = Alarm {}
+}
+
+// Whether it would rather stay on the mainland than come back and go through it all again.
+pub fn Household.has_had_enough(self) -> Bool {
+  @memories.sum(memory => memory.experience.hardship) > @family.roots + 20
 }
 
 // Other things being equal, a household that trusts the mayor less is never the first to go.

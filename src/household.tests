@@ -47,3 +47,73 @@ test "a full road keeps a household at home" {
   home.face_week(order, 4)
   expect home.place is :quay and not home.alarm.is_stuck
 }
+
+const nothing = Aftermath { has_erupted: false, is_village_struck: false, is_quay_struck: false }
+const elsewhere = Aftermath { ..nothing, has_erupted: true }
+const wave = Aftermath { ..elsewhere, is_quay_struck: true }
+const disaster = Aftermath { ..elsewhere, is_village_struck: true }
+
+// Takes the household through a rumble, and brings it home again.
+fn Household.live_through(edit self, weeks: [Outlook], seen: Aftermath, road_room: Size = 100) {
+  for outlook in weeks {
+    if @place is :home { @face_week(outlook, road_room) }
+  }
+
+  @look_back(1, seen)
+  if @place is :quay { @move_to(:home) }
+}
+
+fn experience_of(
+  roots: Percent,
+  weeks: [Outlook],
+  seen: Aftermath,
+  road_room: Size = 100,
+) -> Experience {
+  var home = household(roots)
+  home.live_through(weeks, seen, road_room)
+  home.memories[0].experience
+}
+
+test "what a household makes of a rumble that didn't touch its village" {
+  watch = Outlook { ..quiet_week, warning: :watch }
+  expect experience_of(50, [quiet_week], each(nothing, elsewhere, wave)) == :left_in_peace
+  expect experience_of(50, [watch], nothing) == :packed_for_nothing
+  expect experience_of(10, [watch], nothing) == :left_on_a_watch
+  expect experience_of(90, [order, quiet_week], nothing) == :ignored_the_order
+  expect experience_of(50, [order], nothing) == :fled_for_nothing
+  expect experience_of(30, [Outlook { ..order, is_harvest: true }], nothing) == :lost_the_harvest
+  expect experience_of(50, [order], elsewhere) == :spared
+  expect experience_of(50, [order], wave) == :stranded
+}
+
+test "what a household makes of an eruption that struck its village" {
+  expect experience_of(50, [order], disaster) == :saved
+  expect experience_of(10, [Outlook { ..quiet_week, warning: :watch }], disaster) == :forewarned
+  expect experience_of(90, [order], disaster) == :should_have_gone
+  expect experience_of(50, [order], disaster, road_room: 0) == :stranded
+  expect experience_of(50, [quiet_week], disaster) == :unwarned
+  expect experience_of(90, [order, quiet_week], disaster) == :unwarned
+}
+
+test "a household doesn't hear an order that's given after it has left" {
+  panic_week = Outlook { ..quiet_week, shaking: :violent }
+  expect experience_of(20, [panic_week, order], nothing) == :left_in_peace
+}
+
+test "each false alarm makes it slower, until it doesn't go at all" {
+  var home = household(60), weeks = List<Int?>()
+  for _ in 0..4 {
+    weeks.push(week_of_leaving(home, order))
+    home.live_through([order, order, order, order], nothing)
+  }
+
+  expect weeks == [1, 2, 3, none]
+}
+
+test "enough hardship drives a household away" {
+  var home = household(10)
+  for _ in 0..3 { home.live_through([order], nothing) }
+  expect not home.has_had_enough()
+  home.live_through([order], nothing)
+  expect home.has_had_enough()
+}
