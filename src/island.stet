@@ -1,13 +1,30 @@
 // The register of everyone who has ever belonged to the island, and their comings and goings.
+import random
 import ./boats { Boat, Crossing }
-import ./household { Family, Household, Outlook, Place, Warning }
+import ./household { Aftermath, Family, Household, Outlook, Place, Warning }
 import ./villages { Village }
-import ./volcano { Season, Shaking }
+import ./volcano { Eruption, Season, Shaking }
 
 // The dead and the emigrated stay in the register. `enrolled` counts people as they're added.
 pub type Island { pub readonly households: List<Household>, pub readonly enrolled: Size }
   claim @enrolled == @households.sum(household => household.family.members)
   claim every method { keeps_everyone(old @households, @households) }
+
+  // Nobody crosses the water except in a boat.
+  claim every method except [cross, sail, bring_home, welcome] {
+    every i, before in old @households { is_overseas(@households[i]) == is_overseas(before) }
+  }
+
+  // Only an eruption kills, and only the end of a rumble changes what anyone thinks of the mayor.
+  claim every method except [suffer] {
+    people_in(@households, :dead) == people_in(old @households, :dead)
+  }
+
+  claim every method except [look_back] {
+    every i, before in old @households { @households[i].memories == before.memories }
+  }
+
+spec fn is_overseas(household: Household) -> Bool { household.place is :mainland | :emigrated }
 
 // Nobody vanishes or is swapped for someone else, and nothing more happens to those who are gone.
 spec fn keeps_everyone(before: [Household], after: [Household]) -> Bool {
@@ -142,4 +159,110 @@ fn Island.cross(edit self, fleet: [Boat], from: Place, to: Place) -> List<Crossi
   }
 
   crossings
+}
+
+pub spec fn heads(families: [Family]) -> Int { families.sum(family => family.members) }
+
+// A household that an eruption killed, and where it was caught.
+pub data Loss { family: Family, was_on_quay: Bool }
+
+pub fn Island.suffer(edit self, eruption: Eruption, edit luck: random.Rng) -> List<Loss> {
+  claim people_in(@households, :dead)
+    == people_in(old @households, :dead) + result.sum(loss => loss.family.members)
+
+  // It spares those who got away, and those at home in a village that it didn't strike.
+  claim every i, before in old @households {
+    if before.place is :mainland
+        or (before.place is :home and not before.family.village.is_struck_by(eruption)) {
+      @households[i] == before
+    }
+  }
+
+  var losses = List<Loss>()
+  for edit household in @households {
+    // Everyone rolls, so that one household's luck doesn't depend on where the others are.
+    roll = luck.below(100)
+    is_killed = match household.place {
+      :home => roll < household.family.village.danger(eruption)
+      :quay => roll < villages.quay_danger(eruption)
+      :mainland | :emigrated | :dead => false
+    }
+
+    if is_killed {
+      losses.push(Loss { family: household.family, was_on_quay: household.place is :quay })
+      household.move_to(:dead)
+    }
+  }
+
+  losses
+}
+
+// Has each resident judge the mayor on the rumble that has just ended.
+pub fn Island.look_back(edit self, year: Int, eruption: Eruption?) {
+  claim every i, before in old @households {
+    if before.is_resident() { @households[i].memories.size == before.memories.size + 1 }
+  }
+
+  // Each one that was needlessly ordered out trusts the mayor less, if it still trusts at all.
+  claim every i, before in old @households {
+    if before.is_resident()
+        and before.alarm.highest is :evacuate
+        and not (eruption is some(blast) and before.family.village.is_struck_by(blast)) {
+      @households[i].trust < before.trust or @households[i].trust == 0
+    }
+  }
+
+  for edit household in @households {
+    if household.is_resident() {
+      household.look_back(year, aftermath(household.family.village, eruption))
+    }
+  }
+}
+
+fn aftermath(village: Village, eruption: Eruption?) -> Aftermath {
+  Aftermath {
+    has_erupted: eruption is not none,
+    is_village_struck: eruption is some(blast) and village.is_struck_by(blast),
+    is_quay_struck: eruption is some(blast) and villages.quay_danger(blast) > 0,
+  }
+}
+
+// Ends an evacuation. Those on the quay walk home, and those on the mainland who have had enough
+// stay there for good. Returns the latter.
+pub fn Island.stand_down(edit self) -> List<Family> {
+  claim people_in(@households, :emigrated) == people_in(old @households, :emigrated) + heads(result)
+  claim people_in(@households, :quay) == 0
+
+  var emigrants = List<Family>()
+  for edit household in @households {
+    if household.place is :quay {
+      household.move_to(:home)
+    } else if household.place is :mainland and household.has_had_enough() {
+      household.move_to(:emigrated)
+      emigrants.push(household.family)
+    }
+  }
+
+  emigrants
+}
+
+// The fleet goes back and forth until it has fetched everyone from the mainland.
+pub fn Island.bring_home(edit self, fleet: [Boat]) -> List<Crossing> {
+  require fleet.any(boat => boat.capacity >= 7)  // Or a large household would wait forever.
+  claim people_in(@households, :mainland) == 0
+  claim boats.aboard(result) == people_in(old @households, :mainland)
+
+  var crossings = List<Crossing>()
+  while @census().mainland > 0 { crossings.append(@cross(fleet, :mainland, :home)) }
+  crossings
+}
+
+// Settlers come from the mainland by boat, and know nothing of what happened before.
+pub fn Island.welcome(edit self, settlers: [Family], fleet: [Boat]) {
+  claim @enrolled == old @enrolled + heads(settlers)
+  claim every i in (old @households).size..@households.size { @households[i].memories.is_empty() }
+
+  @households.append(settlers.map(family => Household(family, :mainland)))
+  @enrolled += settlers.sum(family => family.members)
+  _ = @bring_home(fleet)
 }

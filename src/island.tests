@@ -40,3 +40,61 @@ test "those with no seat wait on the quay for next week's boats" {
   expect island.sail(fleet).map(trip => trip.passengers) == [6]
   expect island.census() == Census { mainland: 16 }
 }
+
+const northern = Eruption { force: :large, bearing: 0 }
+
+// Ashgrove has 100 people at home, Eelhaven 100 on the quay and 50 on the mainland, and Dunmere
+// 100 at home.
+fn half_evacuated() -> Island {
+  var island = Island(
+    List.filled(100, family(:ashgrove, 1))
+      + List.filled(150, family(:eelhaven, 1))
+      + List.filled(100, family(:dunmere, 1))
+  )
+  _ = island.warn(:eelhaven, :evacuate, Conditions { ..spring, roads_worth: 2000 })
+  _ = island.sail(boats.fleet(0))
+  island
+}
+
+test "an eruption kills on its own flank and on the quay, and nowhere else" {
+  var island = half_evacuated(), luck = random.new(1)
+  losses = island.suffer(northern, edit luck)
+  expect 80 <= island.census_of(:ashgrove).dead <= 97
+  expect 15 <= island.census_of(:eelhaven).dead <= 35
+  expect island.census_of(:dunmere).dead == 0 and island.census().mainland == 50
+  expect losses.all(loss => loss.was_on_quay == (loss.family.village is :eelhaven))
+}
+
+test "each village judges the mayor by its own warning and its own fate" {
+  var island = half_evacuated()
+  island.look_back(3, northern)
+  expect island.households_of(:ashgrove).all(it => it.memories[0].experience is :unwarned)
+  expect island.households_of(:dunmere).all(it => it.memories[0].experience is :left_in_peace)
+  expect island.households_of(:eelhaven).all(it => {
+    it.memories[0].experience == if it.place is :quay { :stranded } else { :spared }
+  })
+}
+
+test "everyone comes home after a false alarm, in as many crossings as it takes" {
+  var island = half_evacuated()
+  island.look_back(1, none)
+  expect island.stand_down().is_empty()
+  crossings = island.bring_home([Boat { name: "Petrel", capacity: 18 }])
+  expect crossings.map(trip => trip.passengers) == [18, 18, 14]
+  expect island.census() == Census { home: 350 }
+}
+
+test "those who've had enough stay on the mainland, and settlers start afresh" {
+  var island = Island([family(:dunmere, 4, roots: 0), family(:dunmere, 2, roots: 30)])
+  for year in 1..=3 {
+    _ = island.warn(:dunmere, :evacuate, spring)
+    _ = island.sail(boats.fleet(0))
+    island.look_back(year, none)
+    expect island.stand_down().map(emigrant => emigrant.members) == if year == 3 { [4] } else { [] }
+    _ = island.bring_home(boats.fleet(0))
+  }
+
+  island.welcome([family(:dunmere, 5)], boats.fleet(0))
+  expect island.census() == Census { home: 7, emigrated: 4 }
+  expect island.households.map(household => household.trust) == [34, 34, 70]
+}
