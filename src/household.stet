@@ -5,8 +5,12 @@ import ./volcano { Shaking }
 
 pub const first_trust = 70
 
+// The worst hardship of one year, which leaves a household nothing to pay taxes with.
+pub const ruin = 20
+
 pub type Warning = calm | watch | evacuate
 pub type Place = home | quay | mainland | emigrated | dead
+pub type Hardship = Int where 0 <= it <= ruin
 pub type Members = Int where 1 <= it <= 7
 
 // What a household can see from its own door in one week of a rumble.
@@ -29,7 +33,7 @@ pub data Family { name: Text, village: Village, members: Members, roots: Percent
 pub data Aftermath { has_erupted: Bool, is_village_struck: Bool, is_quay_struck: Bool }
 
 // What a rumble came to for one household. Enough `hardship` drives it off the island.
-pub table Experience | trust_change: Int | hardship: Size {
+pub table Experience | trust_change: Int | hardship: Hardship {
   left_in_peace      | 3                 | 0
   packed_for_nothing | -2                | 0
   left_on_a_watch    | -5                | 5
@@ -187,6 +191,11 @@ pub fn Household.look_back(edit self, year: Int, seen: Aftermath) {
   @memories.push(Memory { year, experience })
   @trust = (@trust + experience.trust_change).clamp(0, 100)
   @alarm = Alarm {}
+}
+
+pub fn Household.hardship_in(self, year: Int) -> Hardship {
+  memory = @memories.last_where(memory => memory.year == year) else return 0
+  memory.experience.hardship
 }
 
 // Whether it would rather stay on the mainland than come back and go through it all again.

@@ -1,7 +1,7 @@
 // The register of everyone who has ever belonged to the island, and their comings and goings.
 import random
 import ./boats { Boat, Crossing }
-import ./household { Aftermath, Family, Household, Outlook, Place, Warning }
+import ./household { Aftermath, Family, Household, Outlook, Place, Warning, ruin }
 import ./villages { Village }
 import ./volcano { Eruption, Season, Shaking }
 
@@ -92,6 +92,14 @@ fn count_heads(households: [Household]) -> Census {
   }
 
   census
+}
+
+// A crown a head, less for those whom last year's rumble cost their work, their harvest or their
+// home.
+pub fn Island.taxes(self, year: Int) -> Size {
+  residents = @households.filter(household => household.is_resident())
+  residents.sum(resident => resident.family.members * (ruin - resident.hardship_in(year - 1)))
+    / ruin
 }
 
 // One village's week: how many people reached the quay, and how many found the road full.

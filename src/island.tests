@@ -98,3 +98,11 @@ test "those who've had enough stay on the mainland, and settlers start afresh" {
   expect island.census() == Census { home: 7, emigrated: 4 }
   expect island.households.map(household => household.trust) == [34, 34, 70]
 }
+
+test "a needless flight halves a household's taxes, for one year" {
+  var island = Island([family(:dunmere, 4), family(:ashgrove, 6)])
+  expect island.taxes(1) == 10
+  _ = island.warn(:dunmere, :evacuate, spring)
+  island.look_back(1, none)
+  expect (island.taxes(2), island.taxes(3)) == (8, 10)
+}

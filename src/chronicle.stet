@@ -1,0 +1,38 @@
+// The island's own record of the term. It holds only what the islanders could know.
+import ./boats { Crossing }
+import ./budget { Crowns }
+import ./household { Family, Warning }
+import ./instruments { Reading }
+import ./island { Departure, Loss }
+import ./villages { Village }
+import ./volcano { Eruption, Season, Shaking }
+
+// What the mayor knows about the mountain in one week of a rumble. Weeks are counted from 1.
+pub data Bulletin { season: Season, week: Int, shaking: Shaking, reading: Reading }
+
+pub data Response { village: Village, warning: Warning, departure: Departure }
+
+pub data WeekRecord {
+  bulletin: Bulletin,
+  responses: List<Response>,
+  crossings: List<Crossing>,
+  left_on_quay: Size,
+}
+
+// How a rumble ended.
+pub data Outcome {
+  eruption: Eruption?,
+  losses: List<Loss>,
+  emigrants: List<Family>,
+  crossings_home: List<Crossing>,
+}
+
+pub type Event =
+  | founded(List<Family>)
+  | settled(List<Family>)
+  | spent(Crowns)
+  | slept
+  | rumbled(WeekRecord)
+  | ended(Outcome)
+
+pub data Entry { year: Int, event: Event }

@@ -1,0 +1,111 @@
+// One decision, whichever kind of turn it lands on.
+data Decision { shares: Shares, warnings: [Warning; 5] }
+
+fn Game.decide(edit self, decision: Decision) {
+  if @date.turn is :council {
+    @set_shares(decision.shares)
+  } else {
+    for village in Village.all { @set_warning(village, decision.warnings[Int(village)]) }
+  }
+
+  @advance()
+}
+
+// Plays a whole term, going through the decisions again and again.
+fn play(seed: u64, first: Decision, rest: [Decision], after_each: fn(Game)) -> Game {
+  decisions = [first] + rest
+  var game = Game(seed), turns = 0
+  while not game.is_over() {
+    game.decide(decisions[turns % decisions.size])
+    after_each(game)
+    turns += 1
+  }
+
+  game
+}
+
+// All that the chronicle says about the mountain, apart from the instruments' readings.
+fn mountain_in(game: Game) -> List<Text> {
+  game.chronicle.filter_map(entry => match entry.event {
+    :slept => some("{entry.year} slept")
+    :rumbled(week) => some("{entry.year} {week.bulletin.season} {week.bulletin.shaking}")
+    :ended(outcome) => outcome.eruption.map(eruption => "{entry.year} {eruption}")
+    :founded(_) | :settled(_) | :spent(_) => none
+  })
+}
+
+fn silent_term(seed: u64) -> Game {
+  var game = Game(seed)
+  while not game.is_over() { game.advance() }
+  game
+}
+
+test "the mountain does the same whatever the mayor does" (
+  seed: u64,
+  first: Decision,
+  rest: List<Decision>,
+) {
+  expect mountain_in(play(seed, first, rest, _ => {})) == mountain_in(silent_term(seed))
+}
+
+test "after every turn, the register agrees with the chronicle" (
+  seed: u64,
+  first: Decision,
+  rest: List<Decision>,
+) {
+  _ = play(seed, first, rest, game => {
+    var counted = island.Census {}
+    for entry in game.chronicle {
+      match entry.event {
+        :founded(arrived) | :settled(arrived) => counted.home += arrived.sum(it => it.members)
+        :rumbled(week) => {
+          left = week.responses.sum(response => response.departure.left)
+          sailed = week.crossings.sum(trip => trip.passengers)
+          counted.home -= left
+          counted.quay += left - sailed
+          counted.mainland += sailed
+          expect week.left_on_quay == counted.quay
+          expect week.crossings.all(trip => trip.passengers <= trip.boat.capacity)
+        }
+        :ended(outcome) => {
+          dead = outcome.losses.sum(loss => loss.family.members)
+          emigrated = outcome.emigrants.sum(family => family.members)
+          returned = outcome.crossings_home.sum(trip => trip.passengers)
+          counted = island.Census {
+            home: counted.home + counted.quay + returned - dead,
+            mainland: counted.mainland - returned - emigrated,
+            emigrated: counted.emigrated + emigrated,
+            dead: counted.dead + dead,
+          }
+        }
+        :spent(_) | :slept => {}
+      }
+    }
+
+    expect counted == game.island.census()
+  })
+}
+
+test "a term has a council in each of its years, and only then is the truth told" (seed: u64) {
+  var game = Game(seed), councils = List<Int>()
+  while not game.is_over() {
+    expect game.revelation() is none
+    if game.date.turn is :council { councils.push(game.date.year) }
+    game.advance()
+  }
+
+  expect councils == List.filled_by(15, index => index + 1)
+  expect game.revelation() == Volcano(seed)
+}
+
+test "warnings stand from week to week, and are lifted when the rumble ends" {
+  var game = Game(1)
+  while not game.is_over() {
+    if game.date.turn is :week(index) {
+      expect game.warning(:dunmere) == if index == 0 { :calm } else { :watch }
+      game.set_warning(:dunmere, :watch)
+    }
+
+    game.advance()
+  }
+}
