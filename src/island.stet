@@ -67,6 +67,12 @@ pub fn Island.households_of(self, village: Village) -> List<Household> {
   @households.filter(household => household.family.village == village)
 }
 
+// The average trust of the village's households, or none if it has been emptied.
+pub fn Island.trust_in(self, village: Village) -> Int? {
+  residents = @households_of(village).filter(household => household.is_resident())
+  if residents.is_empty() { none } else { residents.sum(it => it.trust) / residents.size }
+}
+
 spec fn is_census_of(census: Census, households: [Household]) -> Bool {
   census.home == people_in(households, :home)
     and census.quay == people_in(households, :quay)

@@ -116,7 +116,7 @@ fn draw_rumble(edit rng: random.Rng, chamber: Swelling) -> Rumble {
   }
 }
 
-pub fn force_of(swelling: Swelling) -> Force {
+pub fn force_of(swelling: Size) -> Force {
   if swelling >= Force.great.from_swelling { return :great }
   if swelling >= Force.large.from_swelling { :large } else { :small }
 }

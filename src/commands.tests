@@ -1,0 +1,22 @@
+test parse {
+  ""                     => :next
+  " \t"                  => :next
+  "n"                    => :next
+  "spend 2 0 1"          => :spend(Shares { instruments: 2, roads: 0, boats: 1 })
+  "Evacuate Ashgrove, c" => :warn(:evacuate, [:ashgrove, :cinderfold])
+  "w e eel"              => :warn(:watch, [:eelhaven])
+  "c a"                  => :warn(:calm, [:ashgrove])
+  "calm all"             => :warn(:calm, [:ashgrove, :bellwater, :cinderfold, :dunmere, :eelhaven])
+  "QUIT"                 => :resign
+}
+
+test "a mistake is named" {
+  expect parse(each("dance", "q", "res", "nextt", "é")) fails :unknown_command
+  expect parse(each("next week", "quit now")) fails :extra_words
+  expect parse(
+    each("spend", "spend 1 2", "spend 1 2 3 4", "spend 1 -2 3", "spend 1.5 1 1")
+  ) fails :bad_shares
+  expect parse(each("spend 1000001 1 1", "spend 1 1 99999999999999999999")) fails :huge_share
+  expect parse("spend 0 0 0") fails :no_shares
+  expect parse(each("evacuate", "evacuate a pompeii", "evacuate al")) fails :bad_villages
+}

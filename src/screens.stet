@@ -1,0 +1,138 @@
+// What the mayor sees before each decision.
+import ./boats
+import ./chronicle { Bulletin }
+import ./game { Game }
+import ./instruments { Margins, Reading }
+import ./prose { columns, heading, paragraph }
+import ./villages { Village, compass_point }
+import ./volcano { Shaking, climb_per_gas, stall_gas, term_years }
+
+pub fn current(game: Game) -> Text {
+  year = "Year {game.date.year} of {term_years}"
+  bulletins = game.bulletins()
+  latest = bulletins.last() else return heading("{year}: the council") + budget(game)
+  heading("{year}, {latest.season}: week {latest.week} of the rumble")
+    + "{feel_of(latest.shaking)}\n\n{readings(bulletins)}\n"
+    + paragraph(keepers_remark(latest.reading))
+    + "\n"
+    + villages_table(game, latest)
+}
+
+// The next thing to type. It's a whole line, like everything else that's printed.
+pub fn prompt(game: Game) -> Text {
+  if game.date.turn is :council {
+    "> spend INSTRUMENTS ROADS BOATS, or Enter to approve this budget\n"
+  } else {
+    "> calm, watch or evacuate VILLAGES, or Enter to let the week pass\n"
+  }
+}
+
+pub fn budget(game: Game) -> Text {
+  spent = game.spending()
+  worth = game.worth.renewed(spent)
+  margins = instruments.margins(worth.instruments)
+  roads = Village.all.map(village => village.road_capacity(worth.roads))
+  fleet = boats.fleet(worth.boats)
+  rows: List<List<Text>> = [
+    ["", "Share", "Crowns", "You would then have"],
+    [
+      "instruments",
+      "{game.shares.instruments}",
+      "{spent.instruments}",
+      "depth to ±{margins.depth} m, gas to ±{margins.gas}, bulge to ±{margins.bearing}°",
+    ],
+    [
+      "roads",
+      "{game.shares.roads}",
+      "{spent.roads}",
+      "room for {roads.sum()} a week, {roads[Int(Village.ashgrove)]} of them from Ashgrove",
+    ],
+    [
+      "boats",
+      "{game.shares.boats}",
+      "{spent.boats}",
+      "{fleet.size.with_noun("boat", "boats")}, to carry {boats.seats(fleet)} a week",
+    ],
+  ]
+
+  taxes = game.island.taxes(game.date.year)
+  "{game.island.census().home} islanders have paid {taxes} crowns in taxes.\n\n"
+    + columns(rows, "lrrl")
+}
+
+table feel_of(shaking: Shaking) -> Str {
+  :faint   => "Cups rattle on their shelves."
+  :strong  => "The church bells ring by themselves."
+  :violent => "Walls crack, and nobody sleeps indoors."
+}
+
+fn readings(bulletins: [Bulletin]) -> Text {
+  var rows: List<List<Text>> = [["Week", "Depth", "Gas", "Swelling", "Bulge", "Shaking"]]
+  for bulletin in bulletins {
+    Reading { depth, gas, swelling, bearing } = bulletin.reading
+    rows.push([
+      "{bulletin.week}",
+      "{depth.value} ±{depth.margin} m",
+      "{gas.value} ±{gas.margin}",
+      "{swelling.value} ±{swelling.margin} cm",
+      "{direction(bearing.value)} ±{bearing.margin}",
+      "{bulletin.shaking}",
+    ])
+  }
+
+  columns(rows, "rrrrrl")
+}
+
+pub fn direction(degrees: Size) -> Text { "{compass_point(degrees)} {degrees.zero_pad(3)}°" }
+
+// The keeper of the observatory takes the latest reading at face value, and knows nothing more.
+fn keepers_remark(reading: Reading) -> Text {
+  if reading.gas.value < stall_gas {
+    return "The keeper says: \"If that gas is right, it's dying out.\""
+  }
+
+  weeks = reading.depth.value.ceil_div(reading.gas.value * climb_per_gas)
+  when = if weeks <= 1 { "this very week" } else { "in {weeks} weeks" }
+  force = volcano.force_of(reading.swelling.value)
+  "The keeper says: \"If the gas holds, a {force} eruption {when}.\""
+}
+
+fn villages_table(game: Game, bulletin: Bulletin) -> Text {
+  var rows: List<List<Text>> = [
+    ["Village", "Side", "Warning", "Trust", "Home", "Quay", "Away", "Road"],
+  ]
+  for village in Village.all {
+    census = game.island.census_of(village)
+    rows.push([
+      village.title,
+      direction(village.bearing),
+      "{game.warning(village)}",
+      game.island.trust_in(village).map(trust => "{trust}") else "-",
+      "{census.home}",
+      "{census.quay}",
+      "{census.mainland}",
+      "{village.road_capacity(game.worth.roads)}",
+      if village.harvest == bulletin.season { "{village.crop} harvest" } else { "" },
+    ])
+  }
+
+  columns(rows, "lrlrrrrrl")
+    + "  The boats can carry {boats.seats(boats.fleet(game.worth.boats))} a week.\n"
+}
+
+pub fn warnings(game: Game) -> Text {
+  paragraph(Village.all.map(village => "{village.title}: {game.warning(village)}.").join(" "))
+}
+
+pub const help = """
+    spend 2 1 1        share the taxes among instruments, roads and boats
+    watch VILLAGES     tell them to pack, so that they'll obey an order sooner
+    evacuate VILLAGES  order them off the island
+    calm VILLAGES      lift their warning
+    next, or Enter     go ahead with the budget or the warnings as they stand
+    look               show this turn again
+    resign, or quit    end your term now
+  First letters will do: "e a c" evacuates Ashgrove and Cinderfold, and
+  "watch all" warns all five villages.
+
+  """

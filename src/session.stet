@@ -1,0 +1,45 @@
+// Answers each of the player's lines with the text to print.
+import ./commands { Command }
+import ./game { Game }
+import ./screens
+
+pub fn opening(game: Game) -> Text { screens.current(game) + screens.prompt(game) }
+
+pub fn reply(edit game: Game, line: Str) -> Text {
+  require not game.is_over()
+
+  command = commands.parse(line) catch mistake {
+    return "{mistake.message}\n{screens.prompt(game)}"
+  }
+
+  answer = obey(edit game, command)
+  answer + if game.is_over() { "Your term is over.\n" } else { screens.prompt(game) }
+}
+
+fn obey(edit game: Game, command: Command) -> Text {
+  match command {
+    :next => {
+      game.advance()
+      if game.is_over() { "" } else { screens.current(game) }
+    }
+    :spend(shares) => {
+      if game.date.turn is not :council { return "This year's taxes are already spent.\n" }
+      game.set_shares(shares)
+      screens.budget(game)
+    }
+    :warn(warning, villages) => {
+      if game.date.turn is :council {
+        return "The mountain is quiet, and the budget comes first.\n"
+      }
+
+      for village in villages { game.set_warning(village, warning) }
+      screens.warnings(game)
+    }
+    :look => screens.current(game)
+    :help => screens.help
+    :resign => {
+      game.resign()
+      ""
+    }
+  }
+}
