@@ -1,7 +1,7 @@
 // The island's own record of the term. It holds only what the islanders could know.
 import ./boats { Crossing }
 import ./budget { Crowns }
-import ./household { Family, Warning }
+import ./household { Experience, Family, Warning }
 import ./instruments { Reading }
 import ./island { Departure, Loss }
 import ./villages { Village }
@@ -19,12 +19,16 @@ pub data WeekRecord {
   left_on_quay: Size,
 }
 
+// What most of a village's households made of a rumble, and their average trust afterward.
+pub data Opinion { village: Village, experience: Experience, trust: Int }
+
 // How a rumble ended.
 pub data Outcome {
   eruption: Eruption?,
   losses: List<Loss>,
   emigrants: List<Family>,
   crossings_home: List<Crossing>,
+  opinions: List<Opinion>,
 }
 
 pub type Event =

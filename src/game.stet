@@ -2,7 +2,7 @@
 import random
 import ./boats
 import ./budget { Crowns, Shares }
-import ./chronicle { Bulletin, Entry, Event, Outcome, Response, WeekRecord }
+import ./chronicle { Bulletin, Entry, Event, Opinion, Outcome, Response, WeekRecord }
 import ./families
 import ./household { Warning }
 import ./instruments
@@ -155,8 +155,13 @@ fn Game.end_rumble(edit self, eruption: Eruption?) {
   @island.look_back(@date.year, eruption)
   emigrants = @island.stand_down()
   crossings_home = @island.bring_home(boats.fleet(@worth.boats))
-  @record(:ended(Outcome { eruption, losses, emigrants, crossings_home }))
+  opinions = Village.all.filter_map(village => opinion_in(@island, village))
+  @record(:ended(Outcome { eruption, losses, emigrants, crossings_home, opinions }))
   @warnings = all_calm()
+}
+
+fn opinion_in(island: Island, village: Village) -> Opinion? {
+  Opinion { village, experience: try island.mood_in(village), trust: try island.trust_in(village) }
 }
 
 fn Game.end_year(edit self) {

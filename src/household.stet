@@ -38,6 +38,7 @@ pub table Experience | trust_change: Int | hardship: Hardship {
   packed_for_nothing | -2                | 0
   left_on_a_watch    | -5                | 5
   ignored_the_order  | -8                | 0
+  queued_for_nothing | -10               | 0
   fled_for_nothing   | -12               | 10
   lost_the_harvest   | -18               | 20
   spared             | -4                | 5
@@ -163,6 +164,7 @@ fn Household.experience_of_safety(self, seen: Aftermath) -> Experience {
     :calm => :left_in_peace
     :watch => if has_left { :left_on_a_watch } else { :packed_for_nothing }
     :evacuate if seen.has_erupted => :spared
+    :evacuate if @alarm.is_stuck => :queued_for_nothing
     :evacuate if not has_left => :ignored_the_order
     :evacuate => if @alarm.has_left_harvest { :lost_the_harvest } else { :fled_for_nothing }
   }

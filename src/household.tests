@@ -80,6 +80,7 @@ test "what a household makes of a rumble that didn't touch its village" {
   expect experience_of(50, [watch], nothing) == :packed_for_nothing
   expect experience_of(10, [watch], nothing) == :left_on_a_watch
   expect experience_of(90, [order, quiet_week], nothing) == :ignored_the_order
+  expect experience_of(50, [order], nothing, road_room: 0) == :queued_for_nothing
   expect experience_of(50, [order], nothing) == :fled_for_nothing
   expect experience_of(30, [Outlook { ..order, is_harvest: true }], nothing) == :lost_the_harvest
   expect experience_of(50, [order], elsewhere) == :spared

@@ -1,7 +1,7 @@
 // The register of everyone who has ever belonged to the island, and their comings and goings.
 import random
 import ./boats { Boat, Crossing }
-import ./household { Aftermath, Family, Household, Outlook, Place, Warning, ruin }
+import ./household { Aftermath, Experience, Family, Household, Outlook, Place, Warning, ruin }
 import ./villages { Village }
 import ./volcano { Eruption, Season, Shaking }
 
@@ -67,9 +67,19 @@ pub fn Island.households_of(self, village: Village) -> List<Household> {
   @households.filter(household => household.family.village == village)
 }
 
+pub fn Island.residents_of(self, village: Village) -> List<Household> {
+  @households_of(village).filter(household => household.is_resident())
+}
+
+// What most of the village's households made of the last rumble, if any lived through it.
+pub fn Island.mood_in(self, village: Village) -> Experience? {
+  latest = @residents_of(village).filter_map(resident => resident.memories.last()?.experience)
+  latest.max_by(experience => latest.count(other => other == experience))
+}
+
 // The average trust of the village's households, or none if it has been emptied.
 pub fn Island.trust_in(self, village: Village) -> Int? {
-  residents = @households_of(village).filter(household => household.is_resident())
+  residents = @residents_of(village)
   if residents.is_empty() { none } else { residents.sum(it => it.trust) / residents.size }
 }
 

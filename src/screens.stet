@@ -75,7 +75,7 @@ fn readings(bulletins: [Bulletin]) -> Text {
       "{depth.value} ±{depth.margin} m",
       "{gas.value} ±{gas.margin}",
       "{swelling.value} ±{swelling.margin} cm",
-      "{direction(bearing.value)} ±{bearing.margin}",
+      "{direction(bearing.value)} ±{bearing.margin}°",
       "{bulletin.shaking}",
     ])
   }
@@ -116,8 +116,9 @@ fn villages_table(game: Game, bulletin: Bulletin) -> Text {
     ])
   }
 
+  seats = boats.seats(boats.fleet(game.worth.boats))
   columns(rows, "lrlrrrrrl")
-    + "  The boats can carry {boats.seats(boats.fleet(game.worth.boats))} a week.\n"
+    + "  Road is how many can get to the quay in a week. The boats take {seats}.\n"
 }
 
 pub fn warnings(game: Game) -> Text {

@@ -1,6 +1,7 @@
 // Answers each of the player's lines with the text to print.
 import ./commands { Command }
 import ./game { Game }
+import ./news
 import ./screens
 
 pub fn opening(game: Game) -> Text { screens.current(game) + screens.prompt(game) }
@@ -19,8 +20,10 @@ pub fn reply(edit game: Game, line: Str) -> Text {
 fn obey(edit game: Game, command: Command) -> Text {
   match command {
     :next => {
+      already_told = game.chronicle.size
       game.advance()
-      if game.is_over() { "" } else { screens.current(game) }
+      told = game.chronicle[already_told..].map(entry => news.tell(entry.event)).join("")
+      if game.is_over() { told } else { told + screens.current(game) }
     }
     :spend(shares) => {
       if game.date.turn is not :council { return "This year's taxes are already spent.\n" }

@@ -1,0 +1,152 @@
+// Tells the player what has just happened.
+import ./boats { Crossing }
+import ./chronicle { Event, Opinion, Outcome, Response, WeekRecord }
+import ./household { Experience, Family }
+import ./island { Loss }
+import ./prose { columns, listed, paragraph, people }
+import ./villages { Village, compass_point }
+import ./volcano { Eruption, Force }
+
+pub fn tell(event: Event) -> Text {
+  match event {
+    :founded(_) | :spent(_) => ""  // The player has already seen these.
+    :settled(settlers) => "\n" + paragraph("Settlers arrive on the ferry: {named(settlers)}.")
+    :slept => "\nThe mountain sleeps all year, and every harvest comes in.\n"
+    :rumbled(week) => tell_week(week)
+    :ended(outcome) => tell_outcome(outcome)
+  }
+}
+
+// Lists families by village, as in "Silva and Rego of Ashgrove; Lima of Dunmere".
+pub fn named(families: [Family]) -> Text {
+  Village.all
+    .filter_map(village => {
+      names = families.filter(family => family.village == village).map(family => family.name)
+      if names.is_empty() { none } else { some("{listed(names)} of {village.title}") }
+    })
+    .join("; ")
+}
+
+pub fn passengers(crossings: [Crossing]) -> Int { crossings.sum(trip => trip.passengers) }
+
+fn tell_week(week: WeekRecord) -> Text {
+  var text = week.responses.map(response => tell_response(response)).join("")
+  loads = week.crossings
+    .filter(trip => trip.passengers > 0)
+    .map(trip => "{trip.boat.name} {trip.passengers}/{trip.boat.capacity}")
+  if not loads.is_empty() {
+    text.add(paragraph("The boats take {people(passengers(week.crossings))}: {loads.join(", ")}."))
+  }
+
+  if week.left_on_quay > 0 {
+    text.add("That leaves {people(week.left_on_quay)} on the open quay.\n")
+  }
+
+  if text.is_empty() { "\nNobody stirs from home.\n" } else { "\n{text}" }
+}
+
+fn tell_response(response: Response) -> Text {
+  (title, left, stuck) = (response.village.title, response.departure.left, response.departure.stuck)
+  if stuck > 0 {
+    return "{title} sends {people(left)} to the quay. The road is too full for {stuck} more.\n"
+  }
+
+  unbidden = if response.warning is :calm { ", with no word from you" } else { "" }
+  if left > 0 {
+    return "{title} sends {people(left)} to the quay{unbidden}.\n"
+  }
+
+  if response.warning is :evacuate { "Nobody leaves {title}.\n" } else { "" }
+}
+
+fn tell_outcome(outcome: Outcome) -> Text {
+  var text = if outcome.eruption is some(eruption) {
+    tell_eruption(eruption) + "\n" + tell_losses(outcome.losses)
+  } else {
+    "\nThe shaking fades, and the mountain goes back to sleep.\n"
+  }
+
+  returned = passengers(outcome.crossings_home)
+  if returned > 0 { text.add("The boats bring {people(returned)} home.\n") }
+  text + tell_emigrants(outcome.emigrants) + tell_opinions(outcome.opinions)
+}
+
+const plume = `
+                       . * .  (   )  . * .
+                      *  ( (  )  )  )  ) *
+                           \ \ | / /
+                            /^^^^^\
+                          _/ /   \ \_
+                     ~~~~/___________\~~~~
+  `
+
+table spectacle(force: Force) -> Str {
+  :small => "A fissure opens, and burning rock pours down"
+  :large => "The summit bursts. A wave sweeps the quay, and a glowing cloud rolls down"
+  :great => "Noon turns to night, and the sea comes over the quay. The mountain tears open on"
+}
+
+fn tell_eruption(eruption: Eruption) -> Text {
+  "\n{plume}\n\n" + paragraph(
+    "THE MOUNTAIN ERUPTS. {spectacle(eruption.force)} the {compass_point(eruption.bearing)} flank. "
+      + "This {eruption.force} eruption strikes {struck_by(eruption)}."
+  )
+}
+
+pub fn struck_by(eruption: Eruption) -> Text {
+  struck = Village.all.filter(village => village.is_struck_by(eruption))
+  if struck.is_empty() { "no village" } else { listed(struck.map(village => "{village.title}")) }
+}
+
+pub fn tell_losses(losses: [Loss], indent: Str = "") -> Text {
+  if losses.is_empty() { return "{indent}Nobody dies.\n" }
+  tell_deaths(losses.filter(loss => not loss.was_on_quay), "at home", indent)
+    + tell_deaths(losses.filter(loss => loss.was_on_quay), "on the quay", indent)
+}
+
+fn tell_deaths(losses: [Loss], place: Str, indent: Str) -> Text {
+  if losses.is_empty() { return "" }
+  families = losses.map(loss => loss.family)
+  dead = families.sum(family => family.members)
+  paragraph("Dead {place}: {people(dead)}, of the families {named(families)}.", indent)
+}
+
+pub fn tell_emigrants(emigrants: [Family], indent: Str = "") -> Text {
+  if emigrants.is_empty() { return "" }
+  gone = emigrants.sum(family => family.members)
+  paragraph("Gone for good: {people(gone)}, of the families {named(emigrants)}.", indent)
+}
+
+pub table saying(experience: Experience) -> Str {
+  :left_in_peace      => "The mayor kept a cool head."
+  :packed_for_nothing => "All that packing, and for what?"
+  :left_on_a_watch    => "We needn't have been so hasty."
+  :ignored_the_order  => "We stayed put, and we were right."
+  :queued_for_nothing => "Days in a queue of carts, and for nothing."
+  :fled_for_nothing   => "All that way, and not a tile out of place."
+  :lost_the_harvest   => "A year's work rotted while we were away."
+  :spared             => "It was real enough, but it wasn't us."
+  :saved              => "The house is gone. Thanks to you, we aren't."
+  :forewarned         => "A hint was enough for us, thank heaven."
+  :should_have_gone   => "You told us. Next time we'll listen."
+  :stranded           => "We tried to go, and there was no way out."
+  :unwarned           => "Where was your order when it mattered?"
+}
+
+fn tell_opinions(opinions: [Opinion]) -> Text {
+  if opinions.is_empty() { return "" }
+  if opinions.all(opinion => opinion.experience is :left_in_peace) {
+    return "The villages say: \"{saying(:left_in_peace)}\"\n"
+  }
+
+  rows = opinions.map(opinion => {
+    row: List<Text> = [
+      opinion.village.title,
+      "trust {opinion.trust}",
+      "\"{saying(opinion.experience)}\"",
+    ]
+    row
+  })
+
+  "\n" + columns(rows, "lll")
+}
