@@ -3,7 +3,15 @@ import ./budget { Share, Shares }
 import ./household { Warning }
 import ./villages { Village }
 
-pub type Command = next | spend(Shares) | warn(Warning, List<Village>) | look | help | resign
+pub type Command =
+  | next
+  | spend(Shares)
+  | warn(Warning, List<Village>)
+  | look
+  | census
+  | chronicle
+  | help
+  | resign
 
 pub table Mistake | message: Str {
   unknown_command | "I don't know that command. Type \"help\" for the list."
@@ -15,7 +23,7 @@ pub table Mistake | message: Str {
 }
 
 // An abbreviation means the first of these that it fits, so "c" is "calm".
-type Verb = next | spend | calm | watch | evacuate | look | help
+type Verb = next | spend | calm | watch | evacuate | look | census | chronicle | help
 
 pub fn parse(line: Str) -> Command {
   lowered = line.lower_ascii().replace(",", " ")
@@ -34,6 +42,8 @@ pub fn parse(line: Str) -> Command {
     :watch => :warn(:watch, parse_villages(rest))
     :evacuate => :warn(:evacuate, parse_villages(rest))
     :look => alone(:look, rest)
+    :census => alone(:census, rest)
+    :chronicle => alone(:chronicle, rest)
     :help => alone(:help, rest)
   }
 }

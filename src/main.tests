@@ -46,3 +46,18 @@ test "a false alarm is reported, along with what it cost in trust" with scenario
     expect output.contains("Dunmere     trust 60  \"Days in a queue of carts, and for nothing.\"")
   })
 }
+
+test "the chronicle records who left and who came back, and accounts for everyone" with scenarios {
+  with_program(() => {
+    output = play("\nevacuate dunmere\nwatch a b\n\n")
+    expect output.contains("""
+      Year 1
+        The mayor took office over 599 people.
+        Spent 199 on instruments, 200 on roads and 200 on boats.
+        The mountain rumbled in spring.
+      """)
+    expect output.contains("Week 1 (evacuate D, watch A B): 19 left Bellwater, 33 left Dunmere, 52")
+    expect output.contains("  It came to nothing.\n  52 sailed home.\n")
+    expect output.contains("  The island          607     0     0          0     0    607\n")
+  })
+}

@@ -61,14 +61,17 @@ fn tell_response(response: Response) -> Text {
 
 fn tell_outcome(outcome: Outcome) -> Text {
   var text = if outcome.eruption is some(eruption) {
-    tell_eruption(eruption) + "\n" + tell_losses(outcome.losses)
+    tell_eruption(eruption)
+      + "\n"
+      + deaths(outcome.losses).map(sentence => paragraph(sentence)).join("")
   } else {
     "\nThe shaking fades, and the mountain goes back to sleep.\n"
   }
 
   returned = passengers(outcome.crossings_home)
   if returned > 0 { text.add("The boats bring {people(returned)} home.\n") }
-  text + tell_emigrants(outcome.emigrants) + tell_opinions(outcome.opinions)
+  if emigration(outcome.emigrants) is some(sentence) { text.add(paragraph(sentence)) }
+  text + tell_opinions(outcome.opinions)
 }
 
 const plume = `
@@ -98,23 +101,20 @@ pub fn struck_by(eruption: Eruption) -> Text {
   if struck.is_empty() { "no village" } else { listed(struck.map(village => "{village.title}")) }
 }
 
-pub fn tell_losses(losses: [Loss], indent: Str = "") -> Text {
-  if losses.is_empty() { return "{indent}Nobody dies.\n" }
-  tell_deaths(losses.filter(loss => not loss.was_on_quay), "at home", indent)
-    + tell_deaths(losses.filter(loss => loss.was_on_quay), "on the quay", indent)
+// A sentence for each place where people died.
+pub fn deaths(losses: [Loss]) -> List<Text> {
+  if losses.is_empty() { return ["Not one life is lost."] }
+  [("at home", false), ("on the quay", true)].filter_map(((place, is_quay)) => {
+    families = losses.filter(loss => loss.was_on_quay == is_quay).map(loss => loss.family)
+    roll_call("Dead {place}", families)
+  })
 }
 
-fn tell_deaths(losses: [Loss], place: Str, indent: Str) -> Text {
-  if losses.is_empty() { return "" }
-  families = losses.map(loss => loss.family)
-  dead = families.sum(family => family.members)
-  paragraph("Dead {place}: {people(dead)}, of the families {named(families)}.", indent)
-}
+pub fn emigration(emigrants: [Family]) -> Text? { roll_call("Gone for good", emigrants) }
 
-pub fn tell_emigrants(emigrants: [Family], indent: Str = "") -> Text {
-  if emigrants.is_empty() { return "" }
-  gone = emigrants.sum(family => family.members)
-  paragraph("Gone for good: {people(gone)}, of the families {named(emigrants)}.", indent)
+fn roll_call(fate: Str, families: [Family]) -> Text? {
+  if families.is_empty() { return none }
+  "{fate}: {people(families.sum(family => family.members))}, of the families {named(families)}."
 }
 
 pub table saying(experience: Experience) -> Str {

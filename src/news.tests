@@ -22,7 +22,7 @@ test "the dead are counted and named, by where they were caught" {
     Loss { family: family("Rego", :ashgrove, 5), was_on_quay: false },
   ]
 
-  expect tell_losses(losses).lines() == [
+  expect deaths(losses) == [
     "Dead at home: 7 people, of the families Rego of Ashgrove; Lima of Dunmere.",
     "Dead on the quay: 1 person, of the families Gallo of Dunmere.",
   ]

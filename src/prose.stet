@@ -10,6 +10,9 @@ pub fn paragraph(text: Str, indent: Str = "") -> Text {
   rows.map(row => "{indent}{row}\n").join("")
 }
 
+// An indented paragraph whose later lines are indented further.
+pub fn item(text: Str) -> Text { "{paragraph(text, "    ").trim_prefix("  ")}" }
+
 pub fn heading(title: Str) -> Text { "\n{"=== {title} ".pad_end(line_width, '=')}\n" }
 
 // `alignments` has an `l` or an `r` for each column.

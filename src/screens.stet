@@ -132,6 +132,8 @@ pub const help = """
     calm VILLAGES      lift their warning
     next, or Enter     go ahead with the budget or the warnings as they stand
     look               show this turn again
+    census             account for every islander
+    chronicle          read the record of your term so far
     resign, or quit    end your term now
   First letters will do: "e a c" evacuates Ashgrove and Cinderfold, and
   "watch all" warns all five villages.

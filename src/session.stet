@@ -1,4 +1,5 @@
 // Answers each of the player's lines with the text to print.
+import ./annals
 import ./commands { Command }
 import ./game { Game }
 import ./news
@@ -14,8 +15,10 @@ pub fn reply(edit game: Game, line: Str) -> Text {
   }
 
   answer = obey(edit game, command)
-  answer + if game.is_over() { "Your term is over.\n" } else { screens.prompt(game) }
+  answer + if game.is_over() { closing(game) } else { screens.prompt(game) }
 }
+
+fn closing(game: Game) -> Text { annals.write(game.chronicle, game.island) }
 
 fn obey(edit game: Game, command: Command) -> Text {
   match command {
@@ -39,6 +42,8 @@ fn obey(edit game: Game, command: Command) -> Text {
       screens.warnings(game)
     }
     :look => screens.current(game)
+    :census => annals.census(game.island)
+    :chronicle => annals.write(game.chronicle, game.island)
     :help => screens.help
     :resign => {
       game.resign()

@@ -1,0 +1,91 @@
+// Writes out the chronicle: what the island did and lost, year by year.
+import ./chronicle { Entry, Outcome, WeekRecord }
+import ./household { Warning }
+import ./island { Island }
+import ./news
+import ./prose { columns, heading, item, people }
+import ./villages { Village, compass_point }
+
+pub fn write(chronicle: [Entry], island: Island) -> Text {
+  var text = heading("The chronicle")
+  for year in chronicle.chunks_by(entry => entry.year) {
+    text.add("Year {year[0].year}\n")
+    for entry in year { text.add(write_entry(entry)) }
+  }
+
+  "{text}\n{census(island)}"
+}
+
+fn write_entry(entry: Entry) -> Text {
+  match entry.event {
+    :founded(founders) => "  The mayor took office over {people(founders.sum(it => it.members))}.\n"
+    :settled(settlers) => "  {settlers.sum(family => family.members)} settlers came.\n"
+    :spent(crowns) => "  Spent {crowns.instruments} on instruments, {crowns.roads} on roads and "
+      + "{crowns.boats} on boats.\n"
+    :slept => "  The mountain slept.\n"
+    :rumbled(week) => write_week(week)
+    :ended(outcome) => write_outcome(outcome)
+  }
+}
+
+// A week in which nobody was warned and nobody moved isn't worth the ink.
+fn write_week(week: WeekRecord) -> Text {
+  start = if week.bulletin.week == 1 {
+    "  The mountain rumbled in {week.bulletin.season}.\n"
+  } else {
+    ""
+  }
+
+  departures = week.responses
+    .filter(response => response.departure.left > 0)
+    .map(response => "{response.departure.left} left {response.village.title}")
+  sailed = news.passengers(week.crossings)
+  moves = if sailed > 0 { departures + ["{sailed} sailed"] } else { departures }
+  if moves.is_empty() and week.responses.all(response => response.warning is :calm) { return start }
+  moved = if moves.is_empty() { "Nobody left" } else { moves.join(", ") }
+  start + item("Week {week.bulletin.week} ({orders(week)}): {moved}.")
+}
+
+// The week's warnings, with villages by their initials, as in "evacuate A C, watch B".
+pub fn orders(week: WeekRecord) -> Text {
+  given = [Warning.evacuate, Warning.watch].filter_map(warning => {
+    warned = week.responses.filter(response => response.warning == warning)
+    initials = warned.map(response => "{response.village.title.first_bytes(1)}").join(" ")
+    if warned.is_empty() { return none }
+    some("{warning} {if warned.size == Village.all.size { "all" } else { initials }}")
+  })
+
+  if given.is_empty() { "calm" } else { given.join(", ") }
+}
+
+fn write_outcome(outcome: Outcome) -> Text {
+  ending = if outcome.eruption is some(eruption) {
+    flank = compass_point(eruption.bearing)
+    item("A {eruption.force} ERUPTION on the {flank} flank struck {news.struck_by(eruption)}.")
+      + news.deaths(outcome.losses).map(sentence => item(sentence)).join("")
+  } else {
+    "  It came to nothing.\n"
+  }
+
+  returned = news.passengers(outcome.crossings_home)
+  homecoming = if returned > 0 { "  {returned} sailed home.\n" } else { "" }
+  ending + homecoming + (news.emigration(outcome.emigrants).map(sentence => item(sentence)) else "")
+}
+
+pub fn census(island: Island) -> Text {
+  var rows: List<List<Text>> = [["", "Trust", "Home", "Quay", "Away", "Emigrated", "Dead", "Total"]]
+  for village in Village.all {
+    trust = island.trust_in(village).map(trust => "{trust}") else "-"
+    rows.push(census_row(village.title, trust, island.census_of(village)))
+  }
+
+  rows.push(census_row("The island", "", island.census()))
+  columns(rows, "lrrrrrrr")
+}
+
+fn census_row(title: Str, trust: Str, count: island.Census) -> List<Text> {
+  numbers = [count.home, count.quay, count.mainland, count.emigrated, count.dead, count.total()]
+  var row: List<Text> = [title, trust]
+  row.append(numbers.map(number => "{number}"))
+  row
+}
