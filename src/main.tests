@@ -61,3 +61,10 @@ test "the chronicle records who left and who came back, and accounts for everyon
     expect output.contains("  The island          607     0     0          0     0    607\n")
   })
 }
+
+test "the truth is told once, after the last chronicle" with scenarios {
+  with_program(() => {
+    parts = play("\n\nchronicle\n").split_text("=== The chronicle").list()
+    expect parts.map(part => part.contains("What was really happening")) == [false, false, true]
+  })
+}

@@ -4,6 +4,7 @@ import ./commands { Command }
 import ./game { Game }
 import ./news
 import ./screens
+import ./underground
 
 pub fn opening(game: Game) -> Text { screens.current(game) + screens.prompt(game) }
 
@@ -18,7 +19,10 @@ pub fn reply(edit game: Game, line: Str) -> Text {
   answer + if game.is_over() { closing(game) } else { screens.prompt(game) }
 }
 
-fn closing(game: Game) -> Text { annals.write(game.chronicle, game.island) }
+fn closing(game: Game) -> Text {
+  volcano = game.revelation() else panic("the term is over")
+  annals.write(game.chronicle, game.island) + underground.write(game.chronicle, volcano)
+}
 
 fn obey(edit game: Game, command: Command) -> Text {
   match command {

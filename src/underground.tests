@@ -1,0 +1,44 @@
+import ./game { Game }
+
+// Returns the text with each run of spaces and newlines as one space.
+fn squeezed(text: Str) -> Text { text.words().map(word => "{word}").join(" ") }
+
+test "each decision is shown beside the magma, and the reading, that it was made on" (seed: u64) {
+  var game = Game(seed), expected = List<Text>()
+  years = Volcano(seed).years
+  while not game.is_over() {
+    year = years[game.date.year - 1]
+    if game.bulletins().last() is some(shown) {
+      magma = (year.rumble else panic("a bulletin comes from a rumble")).weeks[shown.week - 1].magma
+      game.set_warning(:dunmere, :watch)
+      seen = shown.reading
+      expected.push(
+        "{shown.week} {magma.depth} ({seen.depth.value}) {magma.gas} ({seen.gas.value}) "
+          + "{magma.swelling} ({seen.swelling.value}) {direction(magma.bearing)} "
+          + "({seen.bearing.value.zero_pad(3)}) watch D"
+      )
+    } else {
+      expected.push(
+        "Year {game.date.year}. As the council met, the swelling was {year.swelling} cm"
+      )
+    }
+
+    game.advance()
+  }
+
+  var rest = squeezed(write(game.chronicle, Volcano(seed)))
+  for line in expected {
+    (_, after) = rest.cut_text(line)
+    expect after is not none
+    rest = "{after else ""}"
+  }
+}
+
+test "a mayor who resigns in a rumble learns how it ended, and nothing of later years" {
+  var game = Game(7)
+  game.advance()
+  game.resign()
+  told = write(game.chronicle, Volcano(7))
+  expect told.contains("(resigned)") and told.contains("The magma stalled")
+  expect not told.contains("Year 2")
+}
