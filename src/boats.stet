@@ -1,7 +1,7 @@
 // The fleet, and the seats in it.
 
 pub const ferry_capacity = 50
-pub const boat_price = 120
+pub const boat_price = 100
 
 pub data Boat { name: Text, capacity: Size }
 

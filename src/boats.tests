@@ -1,7 +1,7 @@
 test "the ferry is free, and each other boat has a price" {
-  expect fleet(each(0, 119)).map(boat => boat.name) == ["Patience"]
-  expect fleet(120).map(boat => boat.name) == ["Patience", "Petrel"]
-  expect seats(fleet(1000)) == 178
+  expect fleet(each(0, 99)).map(boat => boat.name) == ["Patience"]
+  expect fleet(100).map(boat => boat.name) == ["Patience", "Petrel"]
+  expect seats(fleet(1000)) == 210
 }
 
 test "no two boats share a name" {
@@ -10,7 +10,7 @@ test "no two boats share a name" {
 }
 
 test "a party sails together or not at all" {
-  var crossings = empty_crossings(fleet(120))
+  var crossings = empty_crossings(fleet(100))
   expect board(edit crossings, 47) and board(edit crossings, 15)
   expect not board(edit crossings, 4)
   expect board(edit crossings, 3) and board(edit crossings, 3)

@@ -109,3 +109,74 @@ test "warnings stand from week to week, and are lifted when the rumble ends" {
     game.advance()
   }
 }
+
+// Ways to govern, for checking that the game rewards judgment.
+type Style = silent | jumpy | last_minute | careful
+
+// Goes only by what a player is shown.
+fn warning_by(style: Style, bulletins: [Bulletin], village: Village) -> Warning {
+  readings = bulletins.map(bulletin => bulletin.reading)
+  recent = readings.last_items(2)
+  gas = recent.sum(reading => reading.gas.value) / recent.size
+  latest = readings[readings.size - 1]
+  weeks_left = latest.depth.value.ceil_div(25 * max(gas, 1))
+  swelling = readings.sum(reading => reading.swelling.value) / readings.size
+  feared = Eruption { force: volcano.force_of(swelling + 8), bearing: latest.bearing.value }
+  is_exposed = village.is_struck_by(feared)
+  match style {
+    :silent => :calm
+    :jumpy => :evacuate
+    :last_minute => if is_exposed and weeks_left <= 1 { :evacuate } else { :calm }
+    :careful if not is_exposed or gas < 36 => :calm
+    :careful => if weeks_left <= 3 and gas >= 48 or weeks_left <= 2 { :evacuate } else { :watch }
+  }
+}
+
+const equal_shares = Shares { instruments: 1, roads: 1, boats: 1 }
+
+// Totals over the same forty islands.
+data Toll { dead: Int = 0, emigrated: Int = 0 }
+
+fn toll_of(style: Style, shares: Shares = equal_shares) -> Toll {
+  var toll = Toll {}
+  for seed in 0..40 {
+    var game = Game(u64(seed))
+    game.set_shares(shares)
+    while not game.is_over() {
+      bulletins = game.bulletins()
+      if not bulletins.is_empty() {
+        for village in Village.all {
+          game.set_warning(village, warning_by(style, bulletins, village))
+        }
+      }
+
+      game.advance()
+    }
+
+    toll.dead += game.island.census().dead
+    toll.emigrated += game.island.census().emigrated
+  }
+
+  toll
+}
+
+test "reading the instruments saves more lives than silence, panic or waiting to be sure" {
+  careful = toll_of(:careful)
+  for style in [Style.silent, Style.jumpy, Style.last_minute] {
+    expect toll_of(style).dead > 2 * careful.dead
+  }
+
+  expect toll_of(:jumpy).emigrated > 3 * careful.emigrated
+}
+
+test "none of the three works can be neglected" {
+  balanced = toll_of(:careful)
+  for shares in [
+    Shares { ..equal_shares, instruments: 0 },
+    Shares { ..equal_shares, roads: 0 },
+    Shares { ..equal_shares, boats: 0 },
+  ] {
+    toll = toll_of(:careful, shares)
+    expect 2 * (toll.dead + toll.emigrated) > 3 * (balanced.dead + balanced.emigrated)
+  }
+}

@@ -11,15 +11,15 @@ pub data Margins { depth: Size, gas: Size, swelling: Size, bearing: Size }
 // The margins of error of instruments that are worth this many crowns.
 pub fn margins(worth: Size) -> Margins {
   Margins {
-    depth: narrowed(3000, worth),
-    gas: narrowed(45, worth),
-    swelling: narrowed(45, worth),
-    bearing: narrowed(170, worth),
+    depth: narrowed(4500, worth),
+    gas: narrowed(70, worth),
+    swelling: narrowed(70, worth),
+    bearing: narrowed(180, worth),
   }
 }
 
-// The first 600 crowns halve a margin, and it takes 1,200 more to halve it again.
-fn narrowed(widest: Size, worth: Size) -> Size { (widest * 600).ceil_div(600 + worth) }
+// The first 300 crowns halve a margin, and it takes 600 more to halve it again.
+fn narrowed(widest: Size, worth: Size) -> Size { (widest * 300).ceil_div(300 + worth) }
 
 pub proof fn money_never_widens_a_margin(less: Size, more: Size) {
   require less <= more

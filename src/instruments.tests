@@ -9,26 +9,26 @@ fn week_with(noise: Noise) -> Week {
 }
 
 test margins {
-  0    => Margins { depth: 3000, gas: 45, swelling: 45, bearing: 170 }
-  600  => Margins { depth: 1500, gas: 23, swelling: 23, bearing: 85 }
-  1800 => Margins { depth: 750, gas: 12, swelling: 12, bearing: 43 }
+  0   => Margins { depth: 4500, gas: 70, swelling: 70, bearing: 180 }
+  300 => Margins { depth: 2250, gas: 35, swelling: 35, bearing: 90 }
+  900 => Margins { depth: 1125, gas: 18, swelling: 18, bearing: 45 }
 }
 
 test "without noise, a reading is the truth" {
-  reading = measure(week_with(0), each(0, 600, 5000))
+  reading = measure(week_with(0), each(0, 300, 5000))
   expect (reading.depth.value, reading.gas.value) == (1000, 60)
   expect (reading.swelling.value, reading.bearing.value) == (50, 350)
 }
 
 test "the worst noise is off by the whole margin, and a bearing wraps around north" {
-  expect measure(week_with(100), 600) == Reading {
-    depth: Estimate { value: 2500, margin: 1500 },
-    gas: Estimate { value: 83, margin: 23 },
-    swelling: Estimate { value: 73, margin: 23 },
-    bearing: Estimate { value: 75, margin: 85 },
+  expect measure(week_with(100), 300) == Reading {
+    depth: Estimate { value: 3250, margin: 2250 },
+    gas: Estimate { value: 95, margin: 35 },
+    swelling: Estimate { value: 85, margin: 35 },
+    bearing: Estimate { value: 80, margin: 90 },
   }
 }
 
 test "magma is never measured above the ground" {
-  expect measure(week_with(-100), 600).depth.value == 0
+  expect measure(week_with(-100), 300).depth.value == 0
 }

@@ -12,7 +12,7 @@ fn play(input: Str) -> Text {
 
 test "the budget can be changed at the council, and the warnings in a rumble" with scenarios {
   with_program(() => {
-    expect play("spend 0 0 1\n").contains("7 boats, to carry 146 a week")
+    expect play("spend 0 0 1\n").contains("8 boats, to carry 166 a week")
     expect play("\nevacuate a c\n")
       .contains("Ashgrove: evacuate. Bellwater: calm. Cinderfold: evacuate.")
     expect play("evacuate all\n").contains("the budget comes first")
