@@ -5,6 +5,7 @@ import ./game { Game }
 import ./news
 import ./screens
 import ./underground
+import ./verdict
 
 pub fn opening(game: Game) -> Text { screens.current(game) + screens.prompt(game) }
 
@@ -21,7 +22,9 @@ pub fn reply(edit game: Game, line: Str) -> Text {
 
 fn closing(game: Game) -> Text {
   volcano = game.revelation() else panic("the term is over")
-  annals.write(game.chronicle, game.island) + underground.write(game.chronicle, volcano)
+  annals.write(game.chronicle, game.island)
+    + underground.write(game.chronicle, volcano)
+    + verdict.write(game)
 }
 
 fn obey(edit game: Game, command: Command) -> Text {

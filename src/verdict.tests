@@ -1,0 +1,40 @@
+import ./villages { Village }
+import ./household
+
+test rescue {
+  0, 0     => :needless
+  5, 0     => :little
+  0, 1     => :most
+  25, 100  => :most
+  26, 100  => :part
+  66, 100  => :part
+  67, 100  => :little
+  120, 100 => :little
+}
+
+fn term_of(seed: u64, warning: household.Warning, turns: Int) -> Game {
+  var game = Game(seed)
+  for _ in 0..turns {
+    if game.date.turn is :week(_) {
+      for village in Village.all { game.set_warning(village, warning) }
+    }
+
+    if not game.is_over() { game.advance() }
+  }
+
+  game
+}
+
+test "the twin is the game that a silent mayor had reached" (seed: u64, turns: u8) {
+  twin = unwarned_twin(term_of(seed, :evacuate, turns))
+  expect twin.chronicle == term_of(seed, :calm, turns).chronicle
+}
+
+test "silence, panic and resignation are each remembered for what they were" {
+  expect write(term_of(7, :calm, 200)).contains("the Sleeper")
+
+  // Island 7's worst eruptions come while people still obey, and island 1's comes in year 12.
+  expect write(term_of(7, :evacuate, 200)).contains("the Bell Ringer")
+  expect write(term_of(1, :evacuate, 200)).contains("Cried Wolf")
+  expect write(term_of(7, :calm, 2)).contains("You resigned in year 2")
+}
