@@ -10,6 +10,7 @@ pub type Command =
   | look
   | census
   | chronicle
+  | guide
   | help
   | resign
 
@@ -23,7 +24,7 @@ pub table Mistake | message: Str {
 }
 
 // An abbreviation means the first of these that it fits, so "c" is "calm".
-type Verb = next | spend | calm | watch | evacuate | look | census | chronicle | help
+type Verb = next | spend | calm | watch | evacuate | look | census | chronicle | guide | help
 
 pub fn parse(line: Str) -> Command {
   lowered = line.lower_ascii().replace(",", " ")
@@ -44,6 +45,7 @@ pub fn parse(line: Str) -> Command {
     :look => alone(:look, rest)
     :census => alone(:census, rest)
     :chronicle => alone(:chronicle, rest)
+    :guide => alone(:guide, rest)
     :help => alone(:help, rest)
   }
 }

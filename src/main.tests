@@ -68,3 +68,18 @@ test "the truth is told once, after the last chronicle" with scenarios {
     expect parts.map(part => part.contains("What was really happening")) == [false, false, true]
   })
 }
+
+test "a random island can be played again by its number" with scenarios {
+  with_program(() => {
+    first = run_command("", input: "\n\n\n").stdout
+    (_, some(rest)) = first.cut_text("VOLCANO: island ") else panic("the title has the number")
+    expect run_command("--seed {rest.cut(' ').0}", input: "\n\n\n").stdout == first
+  })
+}
+
+test "the handbook gives the mountain's real thresholds" with scenarios {
+  with_program(() => {
+    output = play("guide\n")
+    expect output.contains("25 m a week") and output.contains("below 30")
+  })
+}

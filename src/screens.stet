@@ -134,6 +134,7 @@ pub const help = """
     look               show this turn again
     census             account for every islander
     chronicle          read the record of your term so far
+    guide              read the handbook, and see the map
     resign, or quit    end your term now
   First letters will do: "e a c" evacuates Ashgrove and Cinderfold, and
   "watch all" warns all five villages.

@@ -2,12 +2,15 @@
 import ./annals
 import ./commands { Command }
 import ./game { Game }
+import ./handbook
 import ./news
 import ./screens
 import ./underground
 import ./verdict
 
-pub fn opening(game: Game) -> Text { screens.current(game) + screens.prompt(game) }
+pub fn opening(game: Game) -> Text {
+  handbook.welcome(game.seed) + screens.current(game) + screens.prompt(game)
+}
 
 pub fn reply(edit game: Game, line: Str) -> Text {
   require not game.is_over()
@@ -51,6 +54,7 @@ fn obey(edit game: Game, command: Command) -> Text {
     :look => screens.current(game)
     :census => annals.census(game.island)
     :chronicle => annals.write(game.chronicle, game.island)
+    :guide => handbook.guide()
     :help => screens.help
     :resign => {
       game.resign()
