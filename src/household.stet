@@ -35,6 +35,7 @@ pub data Aftermath { has_erupted: Bool, is_village_struck: Bool, is_quay_struck:
 // What a rumble came to for one household. Enough `hardship` drives it off the island.
 pub table Experience | trust_change: Int | hardship: Hardship {
   left_in_peace      | 3                 | 0
+  fled_unbidden      | 3                 | 5
   packed_for_nothing | -2                | 0
   left_on_a_watch    | -5                | 5
   ignored_the_order  | -8                | 0
@@ -161,7 +162,7 @@ fn Household.experience_of_disaster(self) -> Experience {
 fn Household.experience_of_safety(self, seen: Aftermath) -> Experience {
   has_left = @place is not :home
   match @alarm.highest {
-    :calm => :left_in_peace
+    :calm => if has_left { :fled_unbidden } else { :left_in_peace }
     :watch => if has_left { :left_on_a_watch } else { :packed_for_nothing }
     :evacuate if seen.has_erupted => :spared
     :evacuate if @alarm.is_stuck => :queued_for_nothing

@@ -98,7 +98,7 @@ test "what a household makes of an eruption that struck its village" {
 
 test "a household doesn't hear an order that's given after it has left" {
   panic_week = Outlook { ..quiet_week, shaking: :violent }
-  expect experience_of(20, [panic_week, order], nothing) == :left_in_peace
+  expect experience_of(20, [panic_week, order], nothing) == :fled_unbidden
 }
 
 test "each false alarm makes it slower, until it doesn't go at all" {

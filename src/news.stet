@@ -119,6 +119,7 @@ fn roll_call(fate: Str, families: [Family]) -> Text? {
 
 pub table saying(experience: Experience) -> Str {
   :left_in_peace      => "The mayor kept a cool head."
+  :fled_unbidden      => "We lost our nerve, and you didn't."
   :packed_for_nothing => "All that packing, and for what?"
   :left_on_a_watch    => "We needn't have been so hasty."
   :ignored_the_order  => "We stayed put, and we were right."
