@@ -8,6 +8,7 @@ pub type Command =
   | spend(Shares)
   | warn(Warning, List<Village>)
   | look
+  | visit(List<Village>)
   | census
   | chronicle
   | guide
@@ -24,7 +25,18 @@ pub table Mistake | message: Str {
 }
 
 // An abbreviation means the first of these that it fits, so "c" is "calm".
-type Verb = next | spend | calm | watch | evacuate | look | census | chronicle | guide | help
+type Verb =
+  | next
+  | spend
+  | calm
+  | watch
+  | evacuate
+  | look
+  | visit
+  | census
+  | chronicle
+  | guide
+  | help
 
 pub fn parse(line: Str) -> Command {
   lowered = line.lower_ascii().replace(",", " ")
@@ -43,6 +55,7 @@ pub fn parse(line: Str) -> Command {
     :watch => :warn(:watch, parse_villages(rest))
     :evacuate => :warn(:evacuate, parse_villages(rest))
     :look => alone(:look, rest)
+    :visit => :visit(parse_villages(rest))
     :census => alone(:census, rest)
     :chronicle => alone(:chronicle, rest)
     :guide => alone(:guide, rest)

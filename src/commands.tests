@@ -7,6 +7,9 @@ test parse {
   "w e eel"              => :warn(:watch, [:eelhaven])
   "c a"                  => :warn(:calm, [:ashgrove])
   "calm all"             => :warn(:calm, [:ashgrove, :bellwater, :cinderfold, :dunmere, :eelhaven])
+  "v d"                  => :visit([:dunmere])
+  "ce"                   => :census
+  "ch"                   => :chronicle
   "QUIT"                 => :resign
 }
 

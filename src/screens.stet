@@ -132,6 +132,7 @@ pub const help = """
     calm VILLAGES      lift their warning
     next, or Enter     go ahead with the budget or the warnings as they stand
     look               show this turn again
+    visit VILLAGES     hear what their households remember
     census             account for every islander
     chronicle          read the record of your term so far
     guide              read the handbook, and see the map

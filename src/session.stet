@@ -7,6 +7,7 @@ import ./news
 import ./screens
 import ./underground
 import ./verdict
+import ./visits
 
 pub fn opening(game: Game) -> Text {
   handbook.welcome(game.seed) + screens.current(game) + screens.prompt(game)
@@ -52,6 +53,7 @@ fn obey(edit game: Game, command: Command) -> Text {
       screens.warnings(game)
     }
     :look => screens.current(game)
+    :visit(villages) => villages.map(village => visits.visit(game.island, village)).join("")
     :census => annals.census(game.island)
     :chronicle => annals.write(game.chronicle, game.island)
     :guide => handbook.guide()

@@ -1,0 +1,52 @@
+import ./budget { Shares }
+import ./household { Warning }
+import ./villages { Village }
+
+// What a player might type, other than resigning.
+type Typed =
+  | enter(u8)
+  | spend(Shares)
+  | warn(Warning, Village)
+  | warn_all(Warning)
+  | ask(Question)
+  | junk(Text)
+
+type Question = look | visit | census | chronicle | guide | help
+
+fn lines_of(typed: Typed) -> List<Text> {
+  match typed {
+    :enter(times) => List.filled(1 + times % 12, "")
+    :spend(shares) => ["spend {shares.instruments} {shares.roads} {shares.boats}"]
+    :warn(warning, village) => ["{warning} {village}"]
+    :warn_all(warning) => ["{warning} all"]
+    :ask(:visit) => ["visit all"]
+    :ask(question) => ["{question}"]
+    :junk(text) => [text]
+  }
+}
+
+fn expect_fits_terminal(text: Str) {
+  expect text.ends_with("\n")
+  for line in text.lines() { expect line.char_count() <= 80 }
+}
+
+test "whatever is typed, the answer is whole lines that fit a terminal" (
+  seed: u64,
+  script: List<Typed>,
+) {
+  var game = Game(seed)
+  expect_fits_terminal(opening(game))
+  for line in script.flat_map(typed => lines_of(typed)) {
+    if not game.is_over() { expect_fits_terminal(reply(edit game, line)) }
+  }
+
+  while not game.is_over() { expect_fits_terminal(reply(edit game, "")) }
+}
+
+test "asking again changes nothing, not even the readings" (question: Question) {
+  var game = Game(7)
+  _ = reply(edit game, "next")
+  before = copy game
+  for line in lines_of(:ask(question)) { _ = reply(edit game, line) }
+  expect game == before
+}
