@@ -46,11 +46,11 @@ fn write_week(week: WeekRecord) -> Text {
   start + item("Week {week.bulletin.week} ({orders(week)}): {moved}.")
 }
 
-// The week's warnings, with villages by their initials, as in "evacuate A C, watch B".
+// The week's warnings, with villages by their initials, as in "evacuate AC, watch B".
 pub fn orders(week: WeekRecord) -> Text {
   given = [Warning.evacuate, Warning.watch].filter_map(warning => {
     warned = week.responses.filter(response => response.warning == warning)
-    initials = warned.map(response => "{response.village.title.first_bytes(1)}").join(" ")
+    initials = warned.map(response => "{response.village.title.first_bytes(1)}").join("")
     if warned.is_empty() { return none }
     some("{warning} {if warned.size == Village.all.size { "all" } else { initials }}")
   })

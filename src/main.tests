@@ -56,7 +56,7 @@ test "the chronicle records who left and who came back, and accounts for everyon
         Spent 199 on instruments, 200 on roads and 200 on boats.
         The mountain rumbled in spring.
       """)
-    expect output.contains("Week 1 (evacuate D, watch A B): 19 left Bellwater, 33 left Dunmere, 52")
+    expect output.contains("Week 1 (evacuate D, watch AB): 19 left Bellwater, 33 left Dunmere, 52")
     expect output.contains("  It came to nothing.\n  52 sailed home.\n")
     expect output.contains("  The island          607     0     0          0     0    607\n")
   })

@@ -29,7 +29,7 @@ pub fn write(chronicle: [Entry], volcano: Volcano) -> Text {
 fn write_year(number: Int, year: Year, decided: [WeekRecord]) -> Text {
   council = "Year {number}. As the council met, the swelling was {year.swelling} cm"
   rumble = year.rumble else return "{council}, and nothing stirred.\n"
-  var rows: List<List<Text>> = [["Week", "Depth", "Gas", "Swelling", "Bulge", "You said"]]
+  var rows: List<List<Text>> = [["Wk", "Depth", "Gas", "Swelling", "Bulge", "You said"]]
   for index, week in rumble.weeks {
     rows.push(week_row(index + 1, week.magma, decided.get(index)))
   }
