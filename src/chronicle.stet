@@ -40,3 +40,24 @@ pub type Event =
   | ended(Outcome)
 
 pub data Entry { year: Int, event: Event }
+
+pub spec fn arrivals_in(chronicle: [Entry]) -> Int {
+  chronicle.sum(entry => match entry.event {
+    :founded(families) | :settled(families) => island.heads(families)
+    :spent(_) | :slept | :rumbled(_) | :ended(_) => 0
+  })
+}
+
+pub spec fn deaths_in(chronicle: [Entry]) -> Int {
+  chronicle.sum(entry => {
+    if entry.event is :ended(outcome) { outcome.losses.sum(loss => loss.family.members) } else { 0 }
+  })
+}
+
+pub spec fn emigrants_in(chronicle: [Entry]) -> Int {
+  chronicle.sum(entry => if entry.event is :ended(outcome) {
+    island.heads(outcome.emigrants)
+  } else {
+    0
+  })
+}

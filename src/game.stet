@@ -2,7 +2,7 @@
 import random
 import ./boats
 import ./budget { Crowns, Shares }
-import ./chronicle { Bulletin, Entry, Event, Opinion, Outcome, Response, WeekRecord }
+import ./chronicle { Bulletin, Entry, Opinion, Outcome, Response, WeekRecord }
 import ./families
 import ./household { Warning }
 import ./instruments
@@ -31,7 +31,28 @@ pub type Game {
   // Nothing that the mayor does changes the volcano.
   claim every method { @volcano == old @volcano }
 
+  // The chronicle records every arrival, death and emigration, and invents none.
+  claim chronicle.arrivals_in(@chronicle) == @island.enrolled
+  claim chronicle.deaths_in(@chronicle) == island.people_in(@island.households, :dead)
+  claim chronicle.emigrants_in(@chronicle) == island.people_in(@island.households, :emigrated)
+
+  // Every rumble ends as the volcano had it.
+  claim every entry in @chronicle {
+    if entry.event is :ended(outcome) { is_true_ending(@volcano, entry.year, outcome.eruption) }
+  }
+
+spec fn is_true_ending(volcano: Volcano, year: Int, seen: Eruption?) -> Bool {
+  1 <= year <= term_years
+    and volcano.years[year - 1].rumble is some(rumble)
+    and match rumble.ending {
+      :stalled(_) => seen is none
+      :erupted(eruption) => seen == eruption
+    }
+}
+
 pub fn Game.new(seed: u64) -> Game {
+  claim result.volcano == Volcano(seed)
+
   founders = families.founders(seed)
   Game {
     seed,
@@ -66,6 +87,12 @@ fn Game.rumble(self) -> read Rumble {
 
 // The bulletins of this year's rumble so far, with the current week's last.
 pub fn Game.bulletins(self) -> List<Bulletin> {
+  // Each reading is a measurement of that week's magma, with the instruments that were paid for.
+  claim result.size == if @date.turn is :week(index) { index + 1 } else { 0 }
+  claim every index, shown in result {
+    shown.reading == instruments.measure(@rumble().weeks[index], @worth.instruments)
+  }
+
   :week(now) = @date.turn else return []
   List.filled_by(now + 1, index => bulletin(@rumble(), index, @worth.instruments))
 }
@@ -84,10 +111,25 @@ fn bulletin(rumble: Rumble, index: Int, instruments_worth: Size) -> Bulletin {
 pub fn Game.advance(edit self) {
   require not @is_over()
 
+  // The volcano alone decides when a rumble starts and how long it lasts.
+  claim is_next_date(@volcano, old @date, @date)
+
   match @date.turn {
     :council => @hold_council()
     :week(index) => @pass_week(index)
     :over => panic("the term is over")
+  }
+}
+
+spec fn is_next_date(volcano: Volcano, before: Date, after: Date) -> Bool {
+  weeks = if volcano.years[before.year - 1].rumble is some(rumble) { rumble.weeks.size } else { 0 }
+  weeks_done = if before.turn is :week(index) { index + 1 } else { 0 }
+  if weeks_done < weeks {
+    after.year == before.year and after.turn is :week(index) and index == weeks_done
+  } else if before.year < term_years {
+    after.year == before.year + 1 and after.turn is :council
+  } else {
+    after.turn is :over
   }
 }
 
@@ -100,14 +142,12 @@ pub fn Game.revelation(self) -> Volcano? {
   if @is_over() { @volcano } else { none }
 }
 
-fn Game.record(edit self, event: Event) { @chronicle.push(Entry { year: @date.year, event }) }
-
 fn Game.hold_council(edit self) {
   spent = @spending()
   @worth = @worth.renewed(spent)
-  @record(:spent(spent))
+  @chronicle.push(Entry { year: @date.year, event: :spent(spent) })
   if @volcano.years[@date.year - 1].rumble is none {
-    @record(:slept)
+    @chronicle.push(Entry { year: @date.year, event: :slept })
     @end_year()
   } else {
     @date.turn = :week(0)
@@ -115,8 +155,7 @@ fn Game.hold_council(edit self) {
 }
 
 fn Game.pass_week(edit self, index: Size) {
-  rumble = copy @rumble()
-  shown = bulletin(rumble, index, @worth.instruments)
+  shown = bulletin(@rumble(), index, @worth.instruments)
   conditions = Conditions {
     season: shown.season,
     shaking: shown.shaking,
@@ -132,11 +171,15 @@ fn Game.pass_week(edit self, index: Size) {
 
   crossings = @island.sail(boats.fleet(@worth.boats))
   left_on_quay = @island.census().quay
-  @record(:rumbled(WeekRecord { bulletin: shown, responses, crossings, left_on_quay }))
-  if index + 1 < rumble.weeks.size {
+  @chronicle.push(Entry {
+    year: @date.year,
+    event: :rumbled(WeekRecord { bulletin: shown, responses, crossings, left_on_quay }),
+  })
+
+  if index + 1 < @rumble().weeks.size {
     @date.turn = :week(index + 1)
   } else {
-    @end_rumble(visible_part(rumble.ending))
+    @end_rumble()
     @end_year()
   }
 }
@@ -149,14 +192,19 @@ fn visible_part(ending: Ending) -> Eruption? {
   }
 }
 
-fn Game.end_rumble(edit self, eruption: Eruption?) {
+fn Game.end_rumble(edit self) {
+  eruption = visible_part(@rumble().ending)
   var luck = random.stream(@seed, luck_streams + @date.year)
   losses = if eruption is some(blast) { @island.suffer(blast, edit luck) } else { List<Loss>() }
   @island.look_back(@date.year, eruption)
   emigrants = @island.stand_down()
   crossings_home = @island.bring_home(boats.fleet(@worth.boats))
   opinions = Village.all.filter_map(village => opinion_in(@island, village))
-  @record(:ended(Outcome { eruption, losses, emigrants, crossings_home, opinions }))
+  @chronicle.push(Entry {
+    year: @date.year,
+    event: :ended(Outcome { eruption, losses, emigrants, crossings_home, opinions }),
+  })
+
   @warnings = all_calm()
 }
 
@@ -173,5 +221,5 @@ fn Game.end_year(edit self) {
   @date = Date { year: @date.year + 1, turn: :council }
   settlers = families.settlers(@seed, @date.year)
   @island.welcome(settlers, boats.fleet(@worth.boats))
-  @record(:settled(settlers))
+  @chronicle.push(Entry { year: @date.year, event: :settled(settlers) })
 }

@@ -15,11 +15,18 @@ pub type Island { pub readonly households: List<Household>, pub readonly enrolle
     every i, before in old @households { is_overseas(@households[i]) == is_overseas(before) }
   }
 
-  // Only an eruption kills, and only the end of a rumble changes what anyone thinks of the mayor.
+  // There's one way to die, one way to emigrate and one way to arrive.
   claim every method except [suffer] {
     people_in(@households, :dead) == people_in(old @households, :dead)
   }
 
+  claim every method except [stand_down] {
+    people_in(@households, :emigrated) == people_in(old @households, :emigrated)
+  }
+
+  claim every method except [welcome] { @enrolled == old @enrolled }
+
+  // Only the end of a rumble changes what anyone thinks of the mayor.
   claim every method except [look_back] {
     every i, before in old @households { @households[i].memories == before.memories }
   }
