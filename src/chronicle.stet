@@ -10,7 +10,7 @@ import ./volcano { Eruption, Season, Shaking }
 // What the mayor knows about the mountain in one week of a rumble. Weeks are counted from 1.
 pub data Bulletin { season: Season, week: Int, shaking: Shaking, reading: Reading }
 
-pub data Response { village: Village, warning: Warning, departure: Departure }
+pub data Response { village: Village, warning: Warning, departure: Departure, still_home: Size }
 
 pub data WeekRecord {
   bulletin: Bulletin,

@@ -166,7 +166,8 @@ fn Game.pass_week(edit self, index: Size) {
   for village in Village.all {
     warning = @warning(village)
     departure = @island.warn(village, warning, conditions)
-    responses.push(Response { village, warning, departure })
+    still_home = @island.census_of(village).home
+    responses.push(Response { village, warning, departure, still_home })
   }
 
   crossings = @island.sail(boats.fleet(@worth.boats))

@@ -42,7 +42,7 @@ test "a false alarm is reported, along with what it cost in trust" with scenario
     output = play("\nevacuate dunmere\n\n")
     expect output.contains("Dunmere sends 33 people to the quay. The road is too full for 66 more.")
     expect output.contains("The boats take 33 people: Patience 33/50.")
-    expect output.contains("The boats bring 33 people home.")
+    expect output.contains("The boats bring 33 people home, in 1 boatload.")
     expect output.contains("Dunmere     trust 60  \"Days in a queue of carts, and for nothing.\"")
   })
 }

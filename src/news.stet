@@ -56,7 +56,9 @@ fn tell_response(response: Response) -> Text {
     return "{title} sends {people(left)} to the quay{unbidden}.\n"
   }
 
-  if response.warning is :evacuate { "Nobody leaves {title}.\n" } else { "" }
+  if response.still_home == 0 { return "{title} stands empty.\n" }
+  if response.warning is not :evacuate { return "" }
+  "{title} ignores your order, with {people(response.still_home)} still at home.\n"
 }
 
 fn tell_outcome(outcome: Outcome) -> Text {
@@ -69,7 +71,12 @@ fn tell_outcome(outcome: Outcome) -> Text {
   }
 
   returned = passengers(outcome.crossings_home)
-  if returned > 0 { text.add("The boats bring {people(returned)} home.\n") }
+  trips =
+    outcome.crossings_home.count(trip => trip.passengers > 0).with_noun("boatload", "boatloads")
+  if returned > 0 {
+    text.add("The boats bring {people(returned)} home, in {trips}.\n")
+  }
+
   if emigration(outcome.emigrants) is some(sentence) { text.add(paragraph(sentence)) }
   text + tell_opinions(outcome.opinions)
 }

@@ -4,15 +4,17 @@ fn family(name: Str, village: Village, members: household.Members) -> Family {
   Family { name, village, members, roots: 50, stake: 20 }
 }
 
-fn response(warning: household.Warning, left: Size, stuck: Size) -> Text {
-  tell_response(Response { village: :dunmere, warning, departure: Departure { left, stuck } })
+fn response(warning: household.Warning, left: Size, stuck: Size, still_home: Size) -> Text {
+  departure = Departure { left, stuck }
+  tell_response(Response { village: :dunmere, warning, departure, still_home })
 }
 
 test response {
-  :calm, 0, 0      => ""
-  :calm, 1, 0      => "Dunmere sends 1 person to the quay, with no word from you.\n"
-  :evacuate, 0, 0  => "Nobody leaves Dunmere.\n"
-  :evacuate, 20, 9 => "Dunmere sends 20 people to the quay. The road is too full for 9 more.\n"
+  :calm, 0, 0, 9      => ""
+  :calm, 1, 0, 9      => "Dunmere sends 1 person to the quay, with no word from you.\n"
+  :evacuate, 0, 0, 9  => "Dunmere ignores your order, with 9 people still at home.\n"
+  :evacuate, 0, 0, 0  => "Dunmere stands empty.\n"
+  :evacuate, 20, 9, 9 => "Dunmere sends 20 people to the quay. The road is too full for 9 more.\n"
 }
 
 test "the dead are counted and named, by where they were caught" {
