@@ -12,3 +12,17 @@
 5. Every islander is accounted for. Nobody vanishes, is counted twice or comes back from the dead, and the chronicle's numbers are the real ones.
 6. No boat carries more than its capacity, and nobody crosses the water without one.
 7. Every crown of the taxes goes to instruments, roads or boats.
+
+## Other rules
+The in-game `guide` gives the rules that a player needs. These aren't in it.
+- Every term has at least one eruption, and none in its first two years.
+- Shares carry over from year to year. Warnings carry over from week to week, and are lifted when a rumble ends.
+- Warnings can only be set during a rumble, and shares only at the council. A mistaken command doesn't use up the turn.
+- A household leaves, sails, dies or emigrates as a whole. There are no births or natural deaths, and two households of settlers arrive each year after the first.
+- A household that has left home doesn't hear later warnings, and doesn't turn back if its warning is lifted.
+- Seats on the road and in the boats go in the register's order, in which the villages take turns and settlers come last.
+- An order counts as needless even if the mountain erupts on another side, though it then costs much less trust.
+- Taxes are a crown a head. Last year's upheaval cuts a household's tax by a quarter, by half or to nothing.
+- The verdict compares the deaths with those of the same years under equal shares and no warnings.
+- After a resignation in a rumble, the chronicle reveals the rest of that rumble, and nothing of later years.
+- The exit code is 0 however the term went, and 2 for a bad option or input that can't be read.
