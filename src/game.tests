@@ -180,3 +180,18 @@ test "none of the three works can be neglected" {
     expect 2 * (toll.dead + toll.emigrated) > 3 * (balanced.dead + balanced.emigrated)
   }
 }
+
+test "each week goes by the mayor's warnings, and by the works that were paid for" (
+  seed: u64,
+  decision: Decision,
+) {
+  _ = play(seed, decision, [], game => {
+    if game.chronicle.last()?.event is some(:rumbled(week)) {
+      expect week.crossings.map(trip => trip.boat) == boats.fleet(game.worth.boats)
+      expect week.responses.map(response => response.warning) == decision.warnings[..]
+      expect week.responses.all(
+        it => it.departure.left <= it.village.road_capacity(game.worth.roads)
+      )
+    }
+  })
+}

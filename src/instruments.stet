@@ -35,6 +35,11 @@ pub fn measure(week: Week, worth: Size) -> Reading {
   claim (result.swelling.value - week.magma.swelling).abs() <= result.swelling.margin
   claim degrees_apart(result.bearing.value, week.magma.bearing) <= result.bearing.margin
 
+  // The margins are the ones that the budget promised.
+  spec promised = margins(worth)
+  claim result.depth.margin == promised.depth and result.gas.margin == promised.gas
+  claim result.swelling.margin == promised.swelling and result.bearing.margin == promised.bearing
+
   margin = margins(worth)
   Reading {
     depth: estimate(week.magma.depth, week.noises.depth, margin.depth),

@@ -31,6 +31,13 @@ pub type Island { pub readonly households: List<Household>, pub readonly enrolle
     every i, before in old @households { @households[i].memories == before.memories }
   }
 
+  // Until then, nobody forgets an order.
+  claim every method except [look_back] {
+    every i, before in old @households {
+      if before.alarm.highest is :evacuate { @households[i].alarm.highest is :evacuate }
+    }
+  }
+
 spec fn is_overseas(household: Household) -> Bool { household.place is :mainland | :emigrated }
 
 // Nobody vanishes or is swapped for someone else, and nothing more happens to those who are gone.
@@ -143,6 +150,13 @@ pub fn Island.warn(
   // Only those who are there hear the warning.
   claim every i, before in old @households {
     (before.family.village == village and before.place is :home) or @households[i] == before
+  }
+
+  // And all of them remember an order.
+  claim every i, before in old @households {
+    if warning is :evacuate and before.family.village == village and before.place is :home {
+      @households[i].alarm.highest is :evacuate
+    }
   }
 
   // Everyone goes by who had left when the week began, so the register's order sways nobody.
