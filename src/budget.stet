@@ -27,6 +27,11 @@ pub fn Shares.divide(self, taxes: Size) -> Crowns {
 
 // What the works are worth after a year's wear and this spending.
 pub fn Crowns.renewed(self, spent: Crowns) -> Crowns {
+  // Each work keeps four fifths of its worth, and gains every crown that's spent on it.
+  claim result.instruments == @instruments * 4 / 5 + spent.instruments
+  claim result.roads == @roads * 4 / 5 + spent.roads
+  claim result.boats == @boats * 4 / 5 + spent.boats
+
   Crowns {
     instruments: worn(@instruments) + spent.instruments,
     roads: worn(@roads) + spent.roads,

@@ -31,6 +31,10 @@ pub type Game {
   // Nothing that the mayor does changes the volcano.
   claim every method { @volcano == old @volcano }
 
+  // Only a council changes what the works are worth, and only the mayor changes the shares.
+  claim every method except [advance, hold_council] { @worth == old @worth }
+  claim every method except [set_shares] { @shares == old @shares }
+
   // The chronicle records every arrival, death and emigration, and invents none.
   claim chronicle.arrivals_in(@chronicle) == @island.enrolled
   claim chronicle.deaths_in(@chronicle) == island.people_in(@island.households, :dead)
@@ -114,6 +118,15 @@ pub fn Game.advance(edit self) {
   // The volcano alone decides when a rumble starts and how long it lasts.
   claim is_next_date(@volcano, old @date, @date)
 
+  // The council puts the taxes into the works, in the mayor's shares, and no crown goes missing.
+  claim if (old @date).turn is :council {
+    taxes = (old @island).taxes((old @date).year)
+    @worth == (old @worth).renewed((old @shares).divide(taxes))
+      and crowns_added(old @worth, @worth) == taxes
+  } else {
+    @worth == old @worth
+  }
+
   match @date.turn {
     :council => @hold_council()
     :week(index) => @pass_week(index)
@@ -131,6 +144,12 @@ spec fn is_next_date(volcano: Volcano, before: Date, after: Date) -> Bool {
   } else {
     after.turn is :over
   }
+}
+
+// How much more the works are worth than a year's wear would have left them.
+spec fn crowns_added(before: Crowns, after: Crowns) -> Int {
+  worn = before.instruments * 4 / 5 + before.roads * 4 / 5 + before.boats * 4 / 5
+  after.instruments + after.roads + after.boats - worn
 }
 
 pub fn Game.resign(edit self) { @date.turn = :over }

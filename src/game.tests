@@ -195,3 +195,34 @@ test "each week goes by the mayor's warnings, and by the works that were paid fo
     }
   })
 }
+
+test "the works gain every crown that the chronicle says was spent" (
+  seed: u64,
+  first: Decision,
+  rest: List<Decision>,
+) {
+  _ = play(seed, first, rest, game => {
+    var instruments = 200, roads = 200, boats = 200
+    for entry in game.chronicle {
+      :spent(spent) = entry.event else continue
+      instruments = instruments * 4 / 5 + spent.instruments
+      roads = roads * 4 / 5 + spent.roads
+      boats = boats * 4 / 5 + spent.boats
+    }
+
+    expect game.worth == Crowns { instruments, roads, boats }
+  })
+}
+
+test "all the taxes can go to any one work" {
+  for (shares, worth) in [
+    (Shares { instruments: 1, roads: 0, boats: 0 }, [759, 160, 160]),
+    (Shares { instruments: 0, roads: 1, boats: 0 }, [160, 759, 160]),
+    (Shares { instruments: 0, roads: 0, boats: 1 }, [160, 160, 759]),
+  ] {
+    var game = Game(7)  // It has 599 people.
+    game.set_shares(shares)
+    game.advance()
+    expect [game.worth.instruments, game.worth.roads, game.worth.boats] == worth
+  }
+}

@@ -127,6 +127,9 @@ fn count_heads(households: [Household]) -> Census {
 // A crown a head, less for those whom last year's rumble cost their work, their harvest or their
 // home.
 pub fn Island.taxes(self, year: Int) -> Size {
+  // Nobody pays more than a crown, and the dead and the emigrated pay nothing.
+  claim result <= @enrolled - people_in(@households, :dead) - people_in(@households, :emigrated)
+
   residents = @households.filter(household => household.is_resident())
   residents.sum(resident => resident.family.members * (ruin - resident.hardship_in(year - 1)))
     / ruin
