@@ -18,6 +18,8 @@ const fishing_boats: List<Boat> = [
 
 // The boats that this many crowns keep afloat. The old ferry costs nothing, and is always there.
 pub fn fleet(worth: Size) -> List<Boat> {
+  claim result.size == 1 + worth / boat_price
+
   var boats: List<Boat> = [Boat { name: "Patience", capacity: ferry_capacity }]
   for index in 0..worth / boat_price {
     model = fishing_boats[index % fishing_boats.size]

@@ -61,3 +61,12 @@ pub spec fn emigrants_in(chronicle: [Entry]) -> Int {
     0
   })
 }
+
+// How many people the boats have taken off the island, less those that they've brought home.
+pub spec fn taken_off_in(chronicle: [Entry]) -> Int {
+  chronicle.sum(entry => match entry.event {
+    :rumbled(week) => boats.aboard(week.crossings)
+    :ended(outcome) => -boats.aboard(outcome.crossings_home)
+    :founded(_) | :settled(_) | :spent(_) | :slept => 0
+  })
+}

@@ -35,6 +35,15 @@ pub type Game {
   claim every method except [advance, hold_council] { @worth == old @worth }
   claim every method except [set_shares] { @shares == old @shares }
 
+  // Nobody is left on the quay or the mainland between rumbles.
+  claim if @date.turn is :council { @island.is_everyone_home() }
+
+  // Whoever is on the mainland was taken there by a boat in the chronicle, and none has fetched
+  // them.
+  claim chronicle.taken_off_in(@chronicle)
+    == island.people_in(@island.households, :mainland)
+      + island.people_in(@island.households, :emigrated)
+
   // The chronicle records every arrival, death and emigration, and invents none.
   claim chronicle.arrivals_in(@chronicle) == @island.enrolled
   claim chronicle.deaths_in(@chronicle) == island.people_in(@island.households, :dead)
@@ -127,6 +136,10 @@ pub fn Game.advance(edit self) {
     @worth == old @worth
   }
 
+  // The boats take people off once a week. Each step that uses any claims that they were paid for.
+  claim never uses Island.cross except [Game.pass_week, Game.end_rumble, Game.end_year]
+  claim Island.sail.calls.size == if (old @date).turn is :council { 0 } else { 1 }
+
   match @date.turn {
     :council => @hold_council()
     :week(index) => @pass_week(index)
@@ -162,6 +175,8 @@ pub fn Game.revelation(self) -> Volcano? {
 }
 
 fn Game.hold_council(edit self) {
+  proved require @date.turn is :council
+
   spent = @spending()
   @worth = @worth.renewed(spent)
   @chronicle.push(Entry { year: @date.year, event: :spent(spent) })
@@ -174,6 +189,9 @@ fn Game.hold_council(edit self) {
 }
 
 fn Game.pass_week(edit self, index: Size) {
+  proved require @date.turn == :week(index)
+  claim before Island.cross(_, fleet, _, _) { fleet == boats.fleet((old @worth).boats) }
+
   shown = bulletin(@rumble(), index, @worth.instruments)
   conditions = Conditions {
     season: shown.season,
@@ -213,6 +231,10 @@ fn visible_part(ending: Ending) -> Eruption? {
 }
 
 fn Game.end_rumble(edit self) {
+  proved require @date.turn is :week(_)
+  claim before Island.cross(_, fleet, _, _) { fleet == boats.fleet((old @worth).boats) }
+  claim @island.is_everyone_home()
+
   eruption = visible_part(@rumble().ending)
   var luck = random.stream(@seed, luck_streams + @date.year)
   losses = if eruption is some(blast) { @island.suffer(blast, edit luck) } else { List<Loss>() }
@@ -233,6 +255,9 @@ fn opinion_in(island: Island, village: Village) -> Opinion? {
 }
 
 fn Game.end_year(edit self) {
+  proved require @island.is_everyone_home()
+  claim before Island.cross(_, fleet, _, _) { fleet == boats.fleet((old @worth).boats) }
+
   if @date.year == term_years {
     @date.turn = :over
     return

@@ -226,3 +226,18 @@ test "all the taxes can go to any one work" {
     expect [game.worth.instruments, game.worth.roads, game.worth.boats] == worth
   }
 }
+
+test "people come home in the boats that were paid for" (seed: u64, decision: Decision) {
+  var worth_in = Map<Int, Size>()
+  game = play(seed, decision, [], game => {
+    if game.date.turn is :week(_) { worth_in[game.date.year] = game.worth.boats }
+  })
+
+  for entry in game.chronicle {
+    :ended(outcome) = entry.event else continue
+    fleet = boats.fleet(worth_in.get(entry.year) else panic("a rumble has weeks"))
+    for voyage in outcome.crossings_home.chunks(fleet.size) {
+      expect voyage.map(trip => trip.boat) == fleet
+    }
+  }
+}

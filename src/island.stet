@@ -15,6 +15,10 @@ pub type Island { pub readonly households: List<Household>, pub readonly enrolle
     every i, before in old @households { is_overseas(@households[i]) == is_overseas(before) }
   }
 
+  claim every method except [cross, sail, bring_home, welcome, stand_down] {
+    people_in(@households, :mainland) == people_in(old @households, :mainland)
+  }
+
   // There's one way to die, one way to emigrate and one way to arrive.
   claim every method except [suffer] {
     people_in(@households, :dead) == people_in(old @households, :dead)
@@ -54,6 +58,10 @@ pub fn Island.new(founders: [Family]) -> Island {
 
 pub spec fn people_in(households: [Household], place: Place) -> Int {
   households.sum(household => if household.place == place { household.family.members } else { 0 })
+}
+
+pub spec fn Island.is_everyone_home(self) -> Bool {
+  people_in(@households, :quay) == 0 and people_in(@households, :mainland) == 0
 }
 
 // How many people are in each place.
@@ -196,6 +204,7 @@ fn Island.cross(edit self, fleet: [Boat], from: Place, to: Place) -> List<Crossi
   // Those who leave one shore, those in the boats and those who land are the same in number.
   claim people_in(@households, from) == people_in(old @households, from) - boats.aboard(result)
   claim people_in(@households, to) == people_in(old @households, to) + boats.aboard(result)
+  claim from is :quay or people_in(@households, :quay) == people_in(old @households, :quay)
   claim result.size == fleet.size
   claim every i in 0..fleet.size { result[i].boat == fleet[i] }
 
@@ -279,6 +288,7 @@ fn aftermath(village: Village, eruption: Eruption?) -> Aftermath {
 // stay there for good. Returns the latter.
 pub fn Island.stand_down(edit self) -> List<Family> {
   claim people_in(@households, :emigrated) == people_in(old @households, :emigrated) + heads(result)
+  claim people_in(@households, :mainland) == people_in(old @households, :mainland) - heads(result)
   claim people_in(@households, :quay) == 0
 
   var emigrants = List<Family>()
@@ -297,8 +307,10 @@ pub fn Island.stand_down(edit self) -> List<Family> {
 // The fleet goes back and forth until it has fetched everyone from the mainland.
 pub fn Island.bring_home(edit self, fleet: [Boat]) -> List<Crossing> {
   require fleet.any(boat => boat.capacity >= 7)  // Or a large household would wait forever.
+  claim before Island.cross(_, sailing, _, _) { sailing == fleet }
   claim people_in(@households, :mainland) == 0
   claim boats.aboard(result) == people_in(old @households, :mainland)
+  claim people_in(@households, :quay) == people_in(old @households, :quay)
 
   var crossings = List<Crossing>()
   while @census().mainland > 0 { crossings.append(@cross(fleet, :mainland, :home)) }
@@ -308,6 +320,8 @@ pub fn Island.bring_home(edit self, fleet: [Boat]) -> List<Crossing> {
 // Settlers come from the mainland by boat, and know nothing of what happened before.
 pub fn Island.welcome(edit self, settlers: [Family], fleet: [Boat]) {
   claim @enrolled == old @enrolled + heads(settlers)
+  claim before Island.cross(_, sailing, _, _) { sailing == fleet }
+  claim if (old self).is_everyone_home() { @is_everyone_home() }
   claim every i in (old @households).size..@households.size { @households[i].memories.is_empty() }
 
   @households.append(settlers.map(family => Household(family, :mainland)))
