@@ -4,7 +4,7 @@ import ./boats
 import ./budget { Crowns, Shares }
 import ./chronicle { Bulletin, Entry, Opinion, Outcome, Response, WeekRecord }
 import ./families
-import ./household { Warning }
+import ./household { Household, Warning }
 import ./instruments
 import ./island { Conditions, Island, Loss }
 import ./villages { Village }
@@ -18,6 +18,9 @@ pub type Turn = council | week(Size) | over
 pub type YearNumber = Int where 1 <= it <= term_years
 pub data Date { year: YearNumber, turn: Turn }
 
+// A warning for each village, in the order of `Village.all`.
+type Warnings = List<Warning> where it.size == Village.all.size
+
 pub type Game {
   pub readonly seed: u64,
   volcano: Volcano,
@@ -25,7 +28,7 @@ pub type Game {
   pub readonly island: Island,
   pub readonly worth: Crowns,
   pub readonly shares: Shares,
-  warnings: List<Warning>,
+  warnings: Warnings,
   pub readonly chronicle: List<Entry>,
 }
   // Nothing that the mayor does changes the volcano.
@@ -79,7 +82,7 @@ pub fn Game.new(seed: u64) -> Game {
   }
 }
 
-fn all_calm() -> List<Warning> { List.filled(Village.all.size, Warning.calm) }
+fn all_calm() -> Warnings { List.filled(Village.all.size, Warning.calm) }
 
 pub fn Game.is_over(self) -> Bool { @date.turn is :over }
 pub fn Game.warning(self, village: Village) -> Warning { @warnings[Int(village)] }
@@ -136,6 +139,9 @@ pub fn Game.advance(edit self) {
     @worth == old @worth
   }
 
+  // An order is remembered until the rumble ends. If it was needless, it then costs trust.
+  claim if (old @date).turn is :week(index) { is_week_lived(old self, index, @island) }
+
   // The boats take people off once a week. Each step that uses any claims that they were paid for.
   claim never uses Island.cross except [Game.pass_week, Game.end_rumble, Game.end_year]
   claim Island.sail.calls.size == if (old @date).turn is :council { 0 } else { 1 }
@@ -156,6 +162,40 @@ spec fn is_next_date(volcano: Volcano, before: Date, after: Date) -> Bool {
     after.year == before.year + 1 and after.turn is :council
   } else {
     after.turn is :over
+  }
+}
+
+// Whether the household heard an order earlier in this rumble, or is at home to hear one now.
+spec fn is_under_order(household: Household, warnings: Warnings) -> Bool {
+  household.alarm.highest is :evacuate
+    or (household.place is :home and warnings[Int(household.family.village)] is :evacuate)
+}
+
+// Whether it now remembers just the orders that it has heard, and hasn't yet judged them.
+spec fn has_heard(was: Household, now: Household, warnings: Warnings) -> Bool {
+  (now.alarm.highest is :evacuate) == is_under_order(was, warnings)
+    and now.family == was.family
+    and now.memories == was.memories
+    and now.trust == was.trust
+    and now.is_resident() == was.is_resident()
+}
+
+// Whether a household that lived through the rumble remembers it, and minds a needless order.
+spec fn has_judged(was: Household, now: Household, was_ordered: Bool, ending: Ending) -> Bool {
+  is_struck = ending is :erupted(eruption) and was.family.village.is_struck_by(eruption)
+  if not was.is_resident() or now.place is :dead { return true }
+  now.memories.size == was.memories.size + 1
+    and (is_struck or not was_ordered or now.trust < was.trust or now.trust == 0)
+}
+
+spec fn is_week_lived(game: Game, index: Int, after: Island) -> Bool {
+  rumble = game.volcano.years[game.date.year - 1].rumble else return false
+  game.island.households.size <= after.households.size and every i, was in game.island.households {
+    if index + 1 < rumble.weeks.size {
+      has_heard(was, after.households[i], game.warnings)
+    } else {
+      has_judged(was, after.households[i], is_under_order(was, game.warnings), rumble.ending)
+    }
   }
 }
 
@@ -190,6 +230,7 @@ fn Game.hold_council(edit self) {
 
 fn Game.pass_week(edit self, index: Size) {
   proved require @date.turn == :week(index)
+  claim is_week_lived(old self, index, @island)
   claim before Island.cross(_, fleet, _, _) { fleet == boats.fleet((old @worth).boats) }
 
   shown = bulletin(@rumble(), index, @worth.instruments)
@@ -199,14 +240,7 @@ fn Game.pass_week(edit self, index: Size) {
     roads_worth: @worth.roads,
   }
 
-  var responses = List<Response>()
-  for village in Village.all {
-    warning = @warning(village)
-    departure = @island.warn(village, warning, conditions)
-    still_home = @island.census_of(village).home
-    responses.push(Response { village, warning, departure, still_home })
-  }
-
+  responses = warn_villages(edit @island, @warnings, conditions)
   crossings = @island.sail(boats.fleet(@worth.boats))
   left_on_quay = @island.census().quay
   @chronicle.push(Entry {
@@ -214,12 +248,42 @@ fn Game.pass_week(edit self, index: Size) {
     event: :rumbled(WeekRecord { bulletin: shown, responses, crossings, left_on_quay }),
   })
 
+  prove every i, was in (old @island).households {
+    has_heard(was, @island.households[i], @warnings)
+  }
+
   if index + 1 < @rumble().weeks.size {
     @date.turn = :week(index + 1)
   } else {
     @end_rumble()
+    prove is_week_lived(old self, index, @island)
     @end_year()
   }
+}
+
+fn warn_villages(
+  edit people: Island,
+  warnings: Warnings,
+  conditions: Conditions,
+) -> List<Response> {
+  claim people.households.size == (old people).households.size
+  claim every i, was in (old people).households { has_heard(was, people.households[i], warnings) }
+
+  var responses = List<Response>()
+  for at, village in Village.all {
+    invariant people.households.size == (old people).households.size
+    invariant every i, was in (old people).households {
+      now = people.households[i]
+      if Int(was.family.village) < at { has_heard(was, now, warnings) } else { now == was }
+    }
+
+    warning = warnings[Int(village)]
+    departure = people.warn(village, warning, conditions)
+    still_home = people.census_of(village).home
+    responses.push(Response { village, warning, departure, still_home })
+  }
+
+  responses
 }
 
 // Nobody on the island learns how close a stalled rumble came.
@@ -234,6 +298,15 @@ fn Game.end_rumble(edit self) {
   proved require @date.turn is :week(_)
   claim before Island.cross(_, fleet, _, _) { fleet == boats.fleet((old @worth).boats) }
   claim @island.is_everyone_home()
+  claim @island.households.size == (old @island).households.size
+  claim every i, was in (old @island).households {
+    has_judged(
+      was,
+      @island.households[i],
+      was.alarm.highest is :evacuate,
+      (old self).rumble().ending,
+    )
+  }
 
   eruption = visible_part(@rumble().ending)
   var luck = random.stream(@seed, luck_streams + @date.year)
@@ -256,6 +329,14 @@ fn opinion_in(island: Island, village: Village) -> Opinion? {
 
 fn Game.end_year(edit self) {
   proved require @island.is_everyone_home()
+  claim (old @island).households.size <= @island.households.size
+  claim every i, was in (old @island).households {
+    now = @island.households[i]
+    now.memories == was.memories
+      and now.trust == was.trust
+      and (now.place is :dead) == (was.place is :dead)
+  }
+
   claim before Island.cross(_, fleet, _, _) { fleet == boats.fleet((old @worth).boats) }
 
   if @date.year == term_years {

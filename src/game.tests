@@ -241,3 +241,27 @@ test "people come home in the boats that were paid for" (seed: u64, decision: De
     }
   }
 }
+
+test "a needless order costs trust in every year of the term, the last ones too" {
+  var years_tried = Set<Int>()
+  for seed in 0..6 {
+    var silent = Game(u64(seed))
+    while not silent.is_over() {
+      if silent.date.turn == :week(0) and silent.rumble().ending is :stalled(_) {
+        var ordered = copy silent
+        ordered.set_warning(:dunmere, :evacuate)
+        while ordered.date.turn is :week(_) { ordered.advance() }
+        for i, was in silent.island.households {
+          if was.family.village is :dunmere and was.is_resident() {
+            expect ordered.island.households[i].trust < was.trust
+            years_tried.add(silent.date.year)
+          }
+        }
+      }
+
+      silent.advance()
+    }
+  }
+
+  expect years_tried.size == 15
+}

@@ -28,14 +28,23 @@ pub type Island { pub readonly households: List<Household>, pub readonly enrolle
     people_in(@households, :emigrated) == people_in(old @households, :emigrated)
   }
 
-  claim every method except [welcome] { @enrolled == old @enrolled }
+  claim every method except [welcome] {
+    @enrolled == old @enrolled and @households.size == (old @households).size
+  }
 
   // Only the end of a rumble changes what anyone thinks of the mayor.
   claim every method except [look_back] {
-    every i, before in old @households { @households[i].memories == before.memories }
+    every i, before in old @households {
+      @households[i].memories == before.memories and @households[i].trust == before.trust
+    }
   }
 
-  // Until then, nobody forgets an order.
+  // Only a week at home adds to what a household has been through.
+  claim every method except [warn, look_back] {
+    every i, before in old @households { @households[i].alarm == before.alarm }
+  }
+
+  // Until the rumble ends, nobody forgets an order.
   claim every method except [look_back] {
     every i, before in old @households {
       if before.alarm.highest is :evacuate { @households[i].alarm.highest is :evacuate }
@@ -205,6 +214,10 @@ fn Island.cross(edit self, fleet: [Boat], from: Place, to: Place) -> List<Crossi
   claim people_in(@households, from) == people_in(old @households, from) - boats.aboard(result)
   claim people_in(@households, to) == people_in(old @households, to) + boats.aboard(result)
   claim from is :quay or people_in(@households, :quay) == people_in(old @households, :quay)
+  claim every i, before in old @households {
+    @households[i] == before or (before.place == from and @households[i].place == to)
+  }
+
   claim result.size == fleet.size
   claim every i in 0..fleet.size { result[i].boat == fleet[i] }
 
