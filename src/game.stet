@@ -1,4 +1,6 @@
 // The term of office, one decision at a time. Only this module holds the volcano.
+part two_mountains
+
 import random
 import ./boats
 import ./budget { Crowns, Shares }
@@ -139,6 +141,9 @@ pub fn Game.advance(edit self) {
     @worth == old @worth
   }
 
+  // A council changes no household, and the settlers who may follow it have no past.
+  claim if (old @date).turn is :council { island.only_gains_newcomers(old @island, @island) }
+
   // An order is remembered until the rumble ends. If it was needless, it then costs trust.
   claim if (old @date).turn is :week(index) { is_week_lived(old self, index, @island) }
 
@@ -216,6 +221,7 @@ pub fn Game.revelation(self) -> Volcano? {
 
 fn Game.hold_council(edit self) {
   proved require @date.turn is :council
+  claim island.only_gains_newcomers(old @island, @island)
 
   spent = @spending()
   @worth = @worth.renewed(spent)
@@ -231,6 +237,16 @@ fn Game.hold_council(edit self) {
 fn Game.pass_week(edit self, index: Size) {
   proved require @date.turn == :week(index)
   claim is_week_lived(old self, index, @island)
+
+  // Each village hears its own warning, and feels the shaking that the mayor was shown.
+  claim before Island.warn(_, village, warning, felt) {
+    rumble = (old self).rumble()
+    warning == (old self).warning(village)
+      and felt.season == rumble.season
+      and felt.shaking == rumble.weeks[index].shaking
+      and felt.roads_worth == (old @worth).roads
+  }
+
   claim before Island.cross(_, fleet, _, _) { fleet == boats.fleet((old @worth).boats) }
 
   shown = bulletin(@rumble(), index, @worth.instruments)
@@ -297,6 +313,13 @@ fn visible_part(ending: Ending) -> Eruption? {
 fn Game.end_rumble(edit self) {
   proved require @date.turn is :week(_)
   claim before Island.cross(_, fleet, _, _) { fleet == boats.fleet((old @worth).boats) }
+
+  // People suffer and judge the eruption that there really was, and a near miss is none.
+  claim before Island.suffer(_, blast, _) { is_true_ending(old @volcano, (old @date).year, blast) }
+  claim before Island.look_back(_, year, seen) {
+    year == (old @date).year and is_true_ending(old @volcano, year, seen)
+  }
+
   claim @island.is_everyone_home()
   claim @island.households.size == (old @island).households.size
   claim every i, was in (old @island).households {
@@ -329,14 +352,7 @@ fn opinion_in(island: Island, village: Village) -> Opinion? {
 
 fn Game.end_year(edit self) {
   proved require @island.is_everyone_home()
-  claim (old @island).households.size <= @island.households.size
-  claim every i, was in (old @island).households {
-    now = @island.households[i]
-    now.memories == was.memories
-      and now.trust == was.trust
-      and (now.place is :dead) == (was.place is :dead)
-  }
-
+  claim island.only_gains_newcomers(old @island, @island)
   claim before Island.cross(_, fleet, _, _) { fleet == boats.fleet((old @worth).boats) }
 
   if @date.year == term_years {

@@ -265,3 +265,13 @@ test "a needless order costs trust in every year of the term, the last ones too"
 
   expect years_tried.size == 15
 }
+
+test "a near miss is judged like any other false alarm" {
+  var game = Game(7)
+  while game.date.year < 3 { game.advance() }
+  expect game.rumble().ending == :stalled(205)
+  while game.date.year == 3 { game.advance() }
+  for resident in game.island.households {
+    expect resident.memories.all(it => it.experience is :left_in_peace | :fled_unbidden)
+  }
+}

@@ -171,9 +171,14 @@ fn Household.experience_of_safety(self, seen: Aftermath) -> Experience {
   }
 }
 
+// Whether `later` is this household with one more memory, which is of its own part in the rumble.
+pub spec fn Household.has_judged(self, later: Household, year: Int, seen: Aftermath) -> Bool {
+  later.memories == @memories + [Memory { year, experience: @experience(seen) }]
+}
+
 // Judges the mayor on the rumble that has just ended.
 pub fn Household.look_back(edit self, year: Int, seen: Aftermath) {
-  claim @memories == old @memories + [Memory { year, experience: (old self).experience(seen) }]
+  claim (old self).has_judged(self, year, seen)
   claim @place == old @place and @alarm == Alarm {}
 
   // A needless order always costs trust, for as long as there's any to lose.

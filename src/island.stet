@@ -1,7 +1,9 @@
 // The register of everyone who has ever belonged to the island, and their comings and goings.
 import random
 import ./boats { Boat, Crossing }
-import ./household { Aftermath, Experience, Family, Household, Outlook, Place, Warning, ruin }
+import ./household {
+  Aftermath, Alarm, Experience, Family, Household, Outlook, Place, Warning, ruin,
+}
 import ./villages { Village }
 import ./volcano { Eruption, Season, Shaking }
 
@@ -167,6 +169,21 @@ pub fn Island.warn(
   claim result.left <= village.road_capacity(conditions.roads_worth)
   claim people_in(@households, :quay) == people_in(old @households, :quay) + result.left
 
+  // Those who go are moved by the warning, the shaking and their own village's neighbors alone.
+  spec seen = Outlook {
+    warning,
+    shaking: conditions.shaking,
+    neighbors_gone: percent_gone((old self).census_of(village)),
+    is_harvest: conditions.season == village.harvest,
+  }
+
+  claim every i, before in old @households {
+    if before.family.village == village and before.place is :home {
+      now = @households[i]
+      before.wants_to_leave(seen) == (now.place is :quay or now.alarm.is_stuck)
+    }
+  }
+
   // Only those who are there hear the warning.
   claim every i, before in old @households {
     (before.family.village == village and before.place is :home) or @households[i] == before
@@ -273,6 +290,13 @@ pub fn Island.look_back(edit self, year: Int, eruption: Eruption?) {
     if before.is_resident() { @households[i].memories.size == before.memories.size + 1 }
   }
 
+  // Each goes by what it has been through itself, and by what it can see from its own village.
+  claim every i, before in old @households {
+    if before.is_resident() {
+      before.has_judged(@households[i], year, aftermath(before.family.village, eruption))
+    }
+  }
+
   // Each one that was needlessly ordered out trusts the mayor less, if it still trusts at all.
   claim every i, before in old @households {
     if before.is_resident()
@@ -321,6 +345,7 @@ pub fn Island.stand_down(edit self) -> List<Family> {
 pub fn Island.bring_home(edit self, fleet: [Boat]) -> List<Crossing> {
   require fleet.any(boat => boat.capacity >= 7)  // Or a large household would wait forever.
   claim before Island.cross(_, sailing, _, _) { sailing == fleet }
+  claim every i, before in old @households { before.place is :mainland or @households[i] == before }
   claim people_in(@households, :mainland) == 0
   claim boats.aboard(result) == people_in(old @households, :mainland)
   claim people_in(@households, :quay) == people_in(old @households, :quay)
@@ -330,11 +355,24 @@ pub fn Island.bring_home(edit self, fleet: [Boat]) -> List<Crossing> {
   crossings
 }
 
+pub spec fn only_gains_newcomers(before: Island, after: Island) -> Bool {
+  before.households.size <= after.households.size and every i, now in after.households {
+    if i < before.households.size {
+      now == before.households[i]
+    } else {
+      now.memories.is_empty() and now.alarm == Alarm {}
+    }
+  }
+}
+
 // Settlers come from the mainland by boat, and know nothing of what happened before.
 pub fn Island.welcome(edit self, settlers: [Family], fleet: [Boat]) {
   claim @enrolled == old @enrolled + heads(settlers)
   claim before Island.cross(_, sailing, _, _) { sailing == fleet }
-  claim if (old self).is_everyone_home() { @is_everyone_home() }
+  claim if (old self).is_everyone_home() {
+    @is_everyone_home() and only_gains_newcomers(old self, self)
+  }
+
   claim every i in (old @households).size..@households.size { @households[i].memories.is_empty() }
 
   @households.append(settlers.map(family => Household(family, :mainland)))
