@@ -70,3 +70,7 @@ pub spec fn taken_off_in(chronicle: [Entry]) -> Int {
     :founded(_) | :settled(_) | :spent(_) | :slept => 0
   })
 }
+
+pub spec fn departures_in(responses: [Response]) -> Int {
+  responses.sum(response => response.departure.left)
+}

@@ -54,6 +54,12 @@ pub type Game {
   claim chronicle.deaths_in(@chronicle) == island.people_in(@island.households, :dead)
   claim chronicle.emigrants_in(@chronicle) == island.people_in(@island.households, :emigrated)
 
+  // What's written in the chronicle stays written.
+  claim every method {
+    (old @chronicle).size <= @chronicle.size
+      and every i, entry in old @chronicle { @chronicle[i] == entry }
+  }
+
   // Every rumble ends as the volcano had it.
   claim every entry in @chronicle {
     if entry.event is :ended(outcome) { is_true_ending(@volcano, entry.year, outcome.eruption) }
@@ -147,6 +153,9 @@ pub fn Game.advance(edit self) {
   // An order is remembered until the rumble ends. If it was needless, it then costs trust.
   claim if (old @date).turn is :week(index) { is_week_lived(old self, index, @island) }
 
+  // The chronicle's next entry is the true record of this decision.
+  claim @chronicle.get((old @chronicle).size) is some(entry) and is_true_record(old self, entry)
+
   // The boats take people off once a week. Each step that uses any claims that they were paid for.
   claim never uses Island.cross except [Game.pass_week, Game.end_rumble, Game.end_year]
   claim Island.sail.calls.size == if (old @date).turn is :council { 0 } else { 1 }
@@ -204,6 +213,27 @@ spec fn is_week_lived(game: Game, index: Int, after: Island) -> Bool {
   }
 }
 
+spec fn is_true_record(game: Game, entry: Entry) -> Bool {
+  opaque
+  entry.year == game.date.year and match entry.event {
+    :spent(spent) => game.date.turn is :council and spent == game.spending()
+    :rumbled(week) => game.date.turn is :week(index)
+      and week.bulletin == bulletin(game.rumble(), index, game.worth.instruments)
+      and has_each_warning(week.responses, game.warnings)
+      and week.left_on_quay
+        == island.people_in(game.island.households, :quay)
+          + chronicle.departures_in(week.responses)
+          - boats.aboard(week.crossings)
+    :founded(_) | :settled(_) | :slept | :ended(_) => false
+  }
+}
+
+spec fn has_each_warning(responses: [Response], warnings: [Warning]) -> Bool {
+  responses.size == warnings.size and every at, response in responses {
+    Int(response.village) == at and response.warning == warnings[at]
+  }
+}
+
 // How much more the works are worth than a year's wear would have left them.
 spec fn crowns_added(before: Crowns, after: Crowns) -> Int {
   worn = before.instruments * 4 / 5 + before.roads * 4 / 5 + before.boats * 4 / 5
@@ -221,6 +251,7 @@ pub fn Game.revelation(self) -> Volcano? {
 
 fn Game.hold_council(edit self) {
   proved require @date.turn is :council
+  claim @chronicle.get((old @chronicle).size) is some(entry) and is_true_record(old self, entry)
   claim island.only_gains_newcomers(old @island, @island)
 
   spent = @spending()
@@ -236,6 +267,7 @@ fn Game.hold_council(edit self) {
 
 fn Game.pass_week(edit self, index: Size) {
   proved require @date.turn == :week(index)
+  claim @chronicle.get((old @chronicle).size) is some(entry) and is_true_record(old self, entry)
   claim is_week_lived(old self, index, @island)
 
   // Each village hears its own warning, and feels the shaking that the mayor was shown.
@@ -282,6 +314,9 @@ fn warn_villages(
   warnings: Warnings,
   conditions: Conditions,
 ) -> List<Response> {
+  claim has_each_warning(result, warnings)
+  claim island.people_in(people.households, :quay)
+    == island.people_in((old people).households, :quay) + chronicle.departures_in(result)
   claim people.households.size == (old people).households.size
   claim every i, was in (old people).households { has_heard(was, people.households[i], warnings) }
 

@@ -275,3 +275,57 @@ test "a near miss is judged like any other false alarm" {
     expect resident.memories.all(it => it.experience is :left_in_peace | :fled_unbidden)
   }
 }
+
+fn heads_in(households: [Household], village: Village, is_counted: fn(Household) -> Bool) -> Int {
+  households.sum(it => if it.family.village == village and is_counted(it) {
+    it.family.members
+  } else {
+    0
+  })
+}
+
+// The families that weren't in the place before, and are now.
+fn newly_in(
+  place: household.Place,
+  before: [Household],
+  after: [Household],
+) -> List<household.Family> {
+  List
+    .filled_by(before.size, i => i)
+    .filter(i => before[i].place != place and after[i].place == place)
+    .map(i => after[i].family)
+}
+
+test "each entry names the villages and the families that it really happened to" (
+  seed: u64,
+  first: Decision,
+  rest: List<Decision>,
+) {
+  var previous = Game(seed)
+  _ = play(seed, first, rest, game => {
+    (before, after) = (copy previous.island.households, game.island.households)
+    for entry in game.chronicle[previous.chronicle.size..] {
+      expect entry.year
+        == if entry.event is :settled(_) { game.date.year } else { previous.date.year }
+      match entry.event {
+        :rumbled(week) => for response in week.responses {
+          was_home = heads_in(before, response.village, it => it.place is :home)
+          expect response.still_home == was_home - response.departure.left
+          if game.date.turn is :week(_) {
+            expect response.still_home == heads_in(after, response.village, it => it.place is :home)
+            expect response.departure.stuck
+              == heads_in(after, response.village, it => it.is_resident() and it.alarm.is_stuck)
+          }
+        }
+        :ended(outcome) => {
+          expect outcome.losses.map(loss => loss.family) == newly_in(:dead, before, after)
+          expect outcome.emigrants == newly_in(:emigrated, before, after)
+        }
+        :settled(settlers) => { expect settlers == after[before.size..].map(it => it.family) }
+        :founded(_) | :spent(_) | :slept => {}
+      }
+    }
+
+    previous = game
+  })
+}
