@@ -4,3 +4,6 @@ stet 55 sha384:26ddffcae810c9e652173bd82c143449b901fbec22662ef3d37be99e9c436ea6b
 limits src/main.stet
   may run nothing
   only src/game may use src/volcano.Volcano.new
+  only src/main, src/verdict may use src/game.Game.new
+  only src/session, src/verdict may use src/game.Game.advance
+  only src/session may use src/game.Game.resign, src/game.Game.revelation

@@ -34,7 +34,12 @@ pub type Game {
   pub readonly chronicle: List<Entry>,
 }
   // Nothing that the mayor does changes the volcano.
-  claim every method { @volcano == old @volcano }
+  claim every method { @volcano == old @volcano and @seed == old @seed }
+
+  // Nothing happens to the islanders, and nothing is recorded, until a turn is taken.
+  claim every method except [advance, hold_council, pass_week, end_rumble, end_year] {
+    @island == old @island and @chronicle == old @chronicle and @date.year == (old @date).year
+  }
 
   // Only a council changes what the works are worth, and only the mayor changes the shares.
   claim every method except [advance, hold_council] { @worth == old @worth }
@@ -98,6 +103,9 @@ pub fn Game.set_shares(edit self, shares: Shares) { @shares = shares }
 
 pub fn Game.set_warning(edit self, village: Village, warning: Warning) {
   require @date.turn is :week(_)
+  claim every other: Village {
+    @warning(other) == if other == village { warning } else { (old self).warning(other) }
+  }
 
   @warnings[Int(village)] = warning
 }
@@ -115,6 +123,13 @@ pub fn Game.bulletins(self) -> List<Bulletin> {
   claim result.size == if @date.turn is :week(index) { index + 1 } else { 0 }
   claim every index, shown in result {
     shown.reading == instruments.measure(@rumble().weeks[index], @worth.instruments)
+  }
+
+  // All else that it tells is what anyone could feel.
+  claim every index, shown in result {
+    shown.week == index + 1
+      and shown.season == @rumble().season
+      and shown.shaking == @rumble().weeks[index].shaking
   }
 
   :week(now) = @date.turn else return []
@@ -137,6 +152,14 @@ pub fn Game.advance(edit self) {
 
   // The volcano alone decides when a rumble starts and how long it lasts.
   claim is_next_date(@volcano, old @date, @date)
+
+  // Warnings stand from week to week, and are lifted when a rumble ends.
+  claim @warnings
+    == if (old @date).turn is :week(_) and @date.turn is not :week(_) {
+      all_calm()
+    } else {
+      old @warnings
+    }
 
   // The council puts the taxes into the works, in the mayor's shares, and no crown goes missing.
   claim if (old @date).turn is :council {

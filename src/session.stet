@@ -8,6 +8,7 @@ import ./screens
 import ./underground
 import ./verdict
 import ./visits
+import ./villages { Village }
 
 pub fn opening(game: Game) -> Text {
   handbook.welcome(game.seed) + screens.current(game) + screens.prompt(game)
@@ -15,6 +16,15 @@ pub fn opening(game: Game) -> Text {
 
 pub fn reply(edit game: Game, line: Str) -> Text {
   require not game.is_over()
+
+  // The truth is told only once the term is over, and nothing else plays ahead to find it out.
+  claim game.is_over() or closing never called
+  claim never uses Game.revelation except [closing]
+  claim never uses Game.new except [closing]
+  claim never uses Game.advance except [obey, closing]
+
+  // A mistaken command changes nothing.
+  claim if commands.parse(line) fails _ { game == old game }
 
   command = commands.parse(line) catch mistake {
     return "{mistake.message}\n{screens.prompt(game)}"
@@ -32,6 +42,29 @@ fn closing(game: Game) -> Text {
 }
 
 fn obey(edit game: Game, command: Command) -> Text {
+  // Only `next` takes a turn, and then just one.
+  claim Game.advance.calls.size == if command is :next { 1 } else { 0 }
+  claim command is :next
+    or (game.island == (old game).island and game.chronicle == (old game).chronicle)
+  claim command is :next | :resign or game.date == (old game).date
+
+  // Asking changes nothing, and nor does a decision that's made out of turn.
+  spec is_council = (old game).date.turn is :council
+  claim match command {
+    :spend(shares) => if is_council { game.shares == shares } else { game == old game }
+    :warn(_, _) => not is_council or game == old game
+    :look | :visit(_) | :census | :chronicle | :guide | :help => game == old game
+    :next | :resign => true
+  }
+
+  // A warning goes to the villages that were named, and to no other.
+  claim if command is :warn(warning, named) and not is_council {
+    every village: Village {
+      game.warning(village)
+        == if named.has(village) { warning } else { (old game).warning(village) }
+    }
+  }
+
   match command {
     :next => {
       already_told = game.chronicle.size

@@ -44,3 +44,41 @@ test "eruptions come in every size, and near misses are about as common" {
     expect endings.count(it => it is :erupted(eruption) and eruption.force == force) > eruptions / 8
   }
 }
+
+test "an eruption is the one that the swelling and the bulge foretold" (seed: u64) {
+  for rumble in rumbles_of(Volcano(seed)) {
+    last = rumble.weeks[rumble.weeks.size - 1].magma
+    expect rumble.weeks.all(week => week.magma.bearing == last.bearing)
+    if rumble.ending is :erupted(eruption) {
+      expect eruption == Eruption { force: force_of(last.swelling), bearing: last.bearing }
+    }
+  }
+}
+
+fn many_weeks() -> List<Week> {
+  List
+    .filled_by(40, seed => Volcano(u64(seed)))
+    .flat_map(volcano => rumbles_of(volcano))
+    .flat_map(rumble => rumble.weeks)
+}
+
+test "each instrument errs both ways, and by its own amount" {
+  noises =
+    many_weeks().map(week => week.noises).map(it => [it.depth, it.gas, it.swelling, it.bearing])
+  for dial in 0..4 {
+    expect noises.count(it => it[dial] > 30) > noises.size / 5
+    expect noises.count(it => it[dial] < -30) > noises.size / 5
+    for other in 0..dial {
+      expect noises.count(it => it[dial] == it[other]) < noises.size / 20
+    }
+  }
+}
+
+test "the shaking is only a rough guide to the depth" {
+  weeks = many_weeks()
+  expect weeks.all(week => week.shaking is not :violent or week.magma.depth < 3000)
+  expect weeks.all(week => week.shaking is not :faint or week.magma.depth >= 2000)
+  for shaking in Shaking.all {
+    expect weeks.any(week => week.shaking == shaking and 2000 <= week.magma.depth < 3000)
+  }
+}
