@@ -39,9 +39,10 @@ type Verb =
   | help
 
 pub fn parse(line: Str) -> Command {
+  if line.is_blank() { return :next }
   lowered = line.lower_ascii().replace(",", " ")
   words = lowered.words().list()
-  first = words.first() else return :next
+  first = words.first() else fail Mistake.unknown_command
   rest = words[1..]
 
   // Ending the game takes a whole word, so that a slip of the finger can't do it.

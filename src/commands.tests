@@ -14,7 +14,7 @@ test parse {
 }
 
 test "a mistake is named" {
-  expect parse(each("dance", "q", "res", "nextt", "é")) fails :unknown_command
+  expect parse(each("dance", "q", "res", "nextt", "é", ",", " , ,")) fails :unknown_command
   expect parse(each("next week", "quit now")) fails :extra_words
   expect parse(
     each("spend", "spend 1 2", "spend 1 2 3 4", "spend 1 -2 3", "spend 1.5 1 1")
