@@ -38,3 +38,16 @@ test "silence, panic and resignation are each remembered for what they were" {
   expect write(term_of(1, :evacuate, 200)).contains("Cried Wolf")
   expect write(term_of(7, :calm, 2)).contains("You resigned in year 2")
 }
+
+test "the verdict gives the term's own toll, beside a silent mayor's" (seed: u64) {
+  (game, silent) = (term_of(seed, :evacuate, 200), term_of(seed, :calm, 200))
+  census = game.island.census()
+  expect write(game)
+    .words()
+    .list()
+    .join(" ")
+    .contains(
+      "killed {people(census.dead)}, and {census.emigrated} left for good. Under a mayor who gave no "
+        + "warnings, it would have killed {silent.island.census().dead}."
+    )
+}

@@ -16,6 +16,12 @@ expect_text term 'After 15 years'
 printf '\377\376\n' | "$PROGRAM" --seed 7 > garbage
 expect_text garbage "I don't know that command"
 
+# Input that can't be read is an error, and not a resignation.
+status=0
+"$PROGRAM" --seed 7 < . > unread 2>&1 || status=$?
+[ "$status" = 2 ] || { echo "expected exit code 2 for a folder as input, but got $status"; exit 1; }
+expect_text unread 'mayor: '
+
 # Each prompt reaches a pipe before the program waits for its answer.
 mkfifo typed shown
 timeout 60 "$PROGRAM" --seed 7 < typed > shown &

@@ -1,0 +1,102 @@
+import ./budget { Shares }
+import ./household { Warning }
+import ./instruments { Estimate }
+
+// Each line of the text, with each run of spaces as one.
+fn rows_of(text: Str) -> List<Text> { text.lines().map(line => line.words().list().join(" ")) }
+
+// Plays a whole term the same way, and shows `inspect` the game before each decision.
+fn at_each_turn(seed: u64, shares: Shares, warnings: [Warning; 5], inspect: fn(Game)) {
+  var game = Game(seed)
+  game.set_shares(shares)
+  while not game.is_over() {
+    if game.date.turn is :week(_) {
+      for village in Village.all { game.set_warning(village, warnings[Int(village)]) }
+    }
+
+    inspect(game)
+    game.advance()
+  }
+}
+
+test "a week's screen has each reading under its own heading, with its own margin" {
+  reading = Reading {
+    depth: Estimate { value: 4100, margin: 900 },
+    gas: Estimate { value: 61, margin: 14 },
+    swelling: Estimate { value: 52, margin: 15 },
+    bearing: Estimate { value: 80, margin: 36 },
+  }
+
+  expect rows_of(readings([Bulletin { season: :winter, week: 3, shaking: :strong, reading }])) == [
+    "Week Depth Gas Swelling Bulge Shaking",
+    "3 4100 ±900 m 61 ±14 52 ±15 cm E 080° ±36° strong",
+  ]
+}
+
+test "a week's screen has this rumble's bulletins, and each village as it stands" (
+  seed: u64,
+  shares: Shares,
+  warnings: [Warning; 5],
+) {
+  at_each_turn(seed, shares, warnings, game => {
+    latest = copy game.bulletins().last() else return
+    screen = current(game)
+    expect screen.contains("Year {game.date.year} of 15, {latest.season}: week {latest.week} of")
+    expect screen.contains("{feel_of(latest.shaking)}\n\n{readings(game.bulletins())}")
+    expect screen.contains(keepers_remark(latest.reading))
+    expect screen.contains("The boats take {boats.seats(boats.fleet(game.worth.boats))}.")
+    rows = rows_of(screen)
+    for village in Village.all {
+      count = game.island.census_of(village)
+      trust = game.island.trust_in(village).map(trust => "{trust}") else "-"
+      harvest = if village.harvest == latest.season { " {village.crop} harvest" } else { "" }
+      expect rows.has(
+        "{village.title} {direction(village.bearing)} {warnings[Int(village)]} {trust} "
+          + "{count.home} {count.quay} {count.mainland} {village.road_capacity(game.worth.roads)}{harvest}"
+      )
+    }
+  })
+}
+
+test "the council gets what its budget promised" (
+  seed: u64,
+  shares: Shares,
+  warnings: [Warning; 5],
+) {
+  at_each_turn(seed, shares, warnings, game => {
+    if game.date.turn is not :council { return }
+    var approved = copy game
+    approved.advance()
+    :spent(spent) = approved.chronicle[game.chronicle.size].event else panic("a council spends")
+    margins = instruments.margins(approved.worth.instruments)
+    roads = Village.all.map(village => village.road_capacity(approved.worth.roads))
+    fleet = boats.fleet(approved.worth.boats)
+    taxes = spent.instruments + spent.roads + spent.boats
+    residents = game.island.households.filter(it => it.is_resident()).sum(it => it.family.members)
+    expect rows_of(budget(game)) == [
+      "{residents} islanders have paid {taxes} crowns in taxes.",
+      "",
+      "Share Crowns You would then have",
+      "instruments {shares.instruments} {spent.instruments} depth to ±{margins.depth} m, "
+        + "gas to ±{margins.gas}, bulge to ±{margins.bearing}°",
+      "roads {shares.roads} {spent.roads} room for {roads.sum()} a week, {roads[0]} of them from Ashgrove",
+      "boats {shares.boats} {spent.boats} {fleet.size.with_noun("boat", "boats")}, to carry {boats.seats(fleet)} a week",
+    ]
+  })
+}
+
+fn remark_on(depth: Size, gas: Size, swelling: Size) -> Text {
+  keepers_remark(Reading {
+    depth: Estimate { value: depth, margin: 0 },
+    gas: Estimate { value: gas, margin: 0 },
+    swelling: Estimate { value: swelling, margin: 0 },
+    bearing: Estimate { value: 0, margin: 0 },
+  })
+}
+
+test remark_on {
+  1000, 29, 80 => "The keeper says: \"If that gas is right, it's dying out.\""
+  751, 30, 49  => "The keeper says: \"If the gas holds, a small eruption in 2 weeks.\""
+  750, 30, 50  => "The keeper says: \"If the gas holds, a large eruption this very week.\""
+  0, 60, 75    => "The keeper says: \"If the gas holds, a great eruption this very week.\""
+}
