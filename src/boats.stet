@@ -53,6 +53,7 @@ pub fn board(edit crossings: List<Crossing>, party: Size) -> Bool {
   claim result == any trip in old crossings { trip.passengers + party <= trip.boat.capacity }
   claim aboard(crossings) == aboard(old crossings) + if result { party } else { 0 }
   claim crossings.size == (old crossings).size
+  claim every i in 0..crossings.size { crossings[i].passengers >= (old crossings)[i].passengers }
   claim every i in 0..crossings.size { crossings[i].boat == (old crossings)[i].boat }
 
   at = crossings.find_where(trip => party <= trip.boat.capacity - trip.passengers) else return false

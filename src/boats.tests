@@ -17,3 +17,7 @@ test "a party sails together or not at all" {
   expect not board(edit crossings, 1)
   expect crossings.map(trip => trip.passengers) == [50, 18]
 }
+
+test "however many boats are bought, each is a small one" {
+  expect fleet(4000)[1..].all(boat => 12 <= boat.capacity <= 20)
+}

@@ -378,6 +378,7 @@ fn Game.end_rumble(edit self) {
     year == (old @date).year and is_true_ending(old @volcano, year, seen)
   }
 
+  claim Island.suffer.calls.size == if (old self).rumble().ending is :erupted(_) { 1 } else { 0 }
   claim @island.is_everyone_home()
   claim @island.households.size == (old @island).households.size
   claim every i, was in (old @island).households {

@@ -64,6 +64,10 @@ pub type Household {
   claim every method except [look_back] { @memories == old @memories }
   claim every method { @family == old @family }
 
+  // One that found the road full hasn't left, and an order that stands has been heard.
+  claim not @alarm.is_stuck or @place is :home | :dead
+  claim Int(@alarm.latest) <= Int(@alarm.highest)
+
 spec fn trust_from(memories: [Memory]) -> Int {
   latest = memories.last() else return first_trust
   (trust_from(memories[..memories.size - 1]) + latest.experience.trust_change).clamp(0, 100)
@@ -178,6 +182,7 @@ pub spec fn Household.has_judged(self, later: Household, year: Int, seen: Afterm
 
 // Judges the mayor on the rumble that has just ended.
 pub fn Household.look_back(edit self, year: Int, seen: Aftermath) {
+  proved require @is_resident()
   claim (old self).has_judged(self, year, seen)
   claim @place == old @place and @alarm == Alarm {}
 
@@ -186,14 +191,22 @@ pub fn Household.look_back(edit self, year: Int, seen: Aftermath) {
     @trust < old @trust or @trust == 0
   }
 
-  // Nobody holds it against the mayor that they were left in peace, or got away in time.
+  // Nobody holds it against the mayor that they were left in peace.
   claim if (old @alarm).highest is :calm and not seen.is_village_struck and @place is :home {
     @trust >= old @trust
   }
 
-  claim if (old @alarm).highest is :evacuate and seen.is_village_struck and @place is :mainland {
-    @trust >= old @trust
+  // If its village is struck, a missing order costs trust, and one that got it away earns some.
+  claim if (old @alarm).highest is :calm and seen.is_village_struck {
+    @trust < old @trust or @trust == 0
   }
+
+  claim if (old @alarm).highest is :evacuate and seen.is_village_struck and @place is :mainland {
+    @trust > old @trust or @trust == 100
+  }
+
+  // Whoever set out pays less tax for it.
+  claim @place is :home or @hardship_in(year) > 0
 
   experience = @experience(seen)
   @memories.push(Memory { year, experience })

@@ -118,3 +118,14 @@ test "enough hardship drives a household away" {
   home.live_through([order], nothing)
   expect home.has_had_enough()
 }
+
+test "an order costs far less when the mountain erupts elsewhere than when nothing happens" {
+  unrewarded =
+    each(Experience.ignored_the_order, :queued_for_nothing, :fled_for_nothing, :lost_the_harvest)
+  expect 2 * Experience.spared.trust_change >= unrewarded.trust_change
+  expect Experience.lost_the_harvest.trust_change <= unrewarded.trust_change
+}
+
+test "an upheaval cuts a household's tax by a quarter, by half or to nothing" {
+  expect [0, ruin / 4, ruin / 2, ruin].has(each(Experience.all).hardship)
+}

@@ -35,6 +35,14 @@ pub fn measure(week: Week, worth: Size) -> Reading {
   claim (result.swelling.value - week.magma.swelling).abs() <= result.swelling.margin
   claim degrees_apart(result.bearing.value, week.magma.bearing) <= result.bearing.margin
 
+  // Each is the truth plus that week's noise, however good the instruments are.
+  claim is_noisy(result.depth, week.magma.depth, week.noises.depth)
+  claim is_noisy(result.gas, week.magma.gas, week.noises.gas)
+  claim is_noisy(result.swelling, week.magma.swelling, week.noises.swelling)
+  claim (result.bearing.value - week.magma.bearing - error_of(result.bearing, week.noises.bearing))
+      % 360
+    == 0
+
   // The margins are the ones that the budget promised.
   spec promised = margins(worth)
   claim result.depth.margin == promised.depth and result.gas.margin == promised.gas
@@ -59,3 +67,9 @@ fn estimate_bearing(truth: Bearing, noise: Noise, margin: Size) -> Estimate {
 }
 
 spec fn degrees_apart(a: Int, b: Int) -> Int { min((a - b).abs(), 360 - (a - b).abs()) }
+
+spec fn error_of(shown: Estimate, noise: Int) -> Int { shown.margin * noise / 100 }
+
+spec fn is_noisy(shown: Estimate, truth: Int, noise: Int) -> Bool {
+  shown.value == max(truth + error_of(shown, noise), 0)
+}

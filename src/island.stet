@@ -235,6 +235,13 @@ fn Island.cross(edit self, fleet: [Boat], from: Place, to: Place) -> List<Crossi
     @households[i] == before or (before.place == from and @households[i].place == to)
   }
 
+  // No household is left behind while a boat has room for it.
+  claim every waiting in @households {
+    waiting.place != from or every trip in result {
+      trip.passengers + waiting.family.members > trip.boat.capacity
+    }
+  }
+
   claim result.size == fleet.size
   claim every i in 0..fleet.size { result[i].boat == fleet[i] }
 
@@ -257,9 +264,10 @@ pub fn Island.suffer(edit self, eruption: Eruption, edit luck: random.Rng) -> Li
   claim people_in(@households, :dead)
     == people_in(old @households, :dead) + result.sum(loss => loss.family.members)
 
-  // It spares those who got away, and those at home in a village that it didn't strike.
+  // It spares those who got away, and those in a place that it didn't strike.
   claim every i, before in old @households {
     if before.place is :mainland
+        or (before.place is :quay and villages.quay_danger(eruption) == 0)
         or (before.place is :home and not before.family.village.is_struck_by(eruption)) {
       @households[i] == before
     }
@@ -314,6 +322,11 @@ pub fn Island.look_back(edit self, year: Int, eruption: Eruption?) {
 }
 
 fn aftermath(village: Village, eruption: Eruption?) -> Aftermath {
+  // A place counts as struck just when being there could have killed.
+  claim result.has_erupted == (eruption is not none)
+  claim result.is_village_struck == (eruption is some(blast) and village.danger(blast) > 0)
+  claim result.is_quay_struck == (eruption is some(blast) and villages.quay_danger(blast) > 0)
+
   Aftermath {
     has_erupted: eruption is not none,
     is_village_struck: eruption is some(blast) and village.is_struck_by(blast),
@@ -327,6 +340,14 @@ pub fn Island.stand_down(edit self) -> List<Family> {
   claim people_in(@households, :emigrated) == people_in(old @households, :emigrated) + heads(result)
   claim people_in(@households, :mainland) == people_in(old @households, :mainland) - heads(result)
   claim people_in(@households, :quay) == 0
+
+  // Only a household's own hardships drive it away.
+  claim every i, before in old @households {
+    if before.is_resident() {
+      (@households[i].place is :emigrated)
+        == (before.place is :mainland and before.has_had_enough())
+    }
+  }
 
   var emigrants = List<Family>()
   for edit household in @households {
