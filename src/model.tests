@@ -1,0 +1,234 @@
+// A slow, plain version of a term, which the real game has to agree with after every turn. It
+// borrows only what's drawn from the seed, and the tables: the fleet, the roads, each place's
+// danger, and what each experience is worth. Keep its rules apart from the code's.
+import random
+import ./boats
+import ./budget { Shares }
+import ./families
+import ./game { Game }
+import ./household { Experience, Family, Place, Warning }
+import ./villages { Village }
+import ./volcano { Eruption, Rumble, Shaking, Volcano }
+import ./chronicle
+
+data Home {
+  family: Family,
+  place: Place = :home,
+  trust: Int = 70,
+  past: List<(Int, Experience)> = [],  // by year
+  heard: List<Warning> = [],           // in each week of this rumble that it began at home
+  is_stuck: Bool = false,
+  has_left_harvest: Bool = false,
+}
+
+fn Home.is_resident(self) -> Bool { @place != :dead and @place != :emigrated }
+
+fn Home.is_moved_by(self, warning: Warning, shaking: Shaking, gone: Int, is_harvest: Bool) -> Bool {
+  packing = @heard.size - 1 - (@heard.find_last_where(it => it == :calm) else -1)
+  weight = [0, @trust / 4, @trust * (6 + min(packing, 3)) / 6][Int(warning)]
+  fear = [0, 10, 25][Int(shaking)]
+  weight + fear + gone / 4 > @family.roots + if is_harvest { @family.stake } else { 0 }
+}
+
+fn Home.experience(self, eruption: Eruption?) -> Experience {
+  (was_ordered, was_watched, has_left) =
+    (@heard.has(:evacuate), @heard.has(:watch), @place != :home)
+  if eruption is some(blast) {
+    if @place == :quay and villages.quay_danger(blast) > 0 { return :stranded }
+    if @family.village.danger(blast) > 0 {
+      if has_left and was_ordered { return :saved }
+      if has_left and was_watched { return :forewarned }
+      if has_left or @heard.last() != some(:evacuate) { return :unwarned }
+      return if @is_stuck { :stranded } else { :should_have_gone }
+    }
+
+    if was_ordered { return :spared }
+  }
+
+  if was_ordered and has_left {
+    return if @has_left_harvest { :lost_the_harvest } else { :fled_for_nothing }
+  }
+
+  if was_ordered {
+    return if @is_stuck { :queued_for_nothing } else { :ignored_the_order }
+  }
+
+  if was_watched {
+    return if has_left { :left_on_a_watch } else { :packed_for_nothing }
+  }
+
+  if has_left { :fled_unbidden } else { :left_in_peace }
+}
+
+fn taxes(homes: [Home], year: Int) -> Int {
+  var twentieths = 0
+  for home in homes {
+    lost =
+      home.past.sum(((when, experience)) => if when == year - 1 { experience.hardship } else { 0 })
+    if home.is_resident() { twentieths += home.family.members * (20 - lost) }
+  }
+
+  twentieths / 20
+}
+
+fn take_the_road(
+  edit homes: List<Home>,
+  village: Village,
+  warning: Warning,
+  shaking: Shaking,
+  is_harvest: Bool,
+  road: Int,
+) {
+  neighbors = homes.filter(it => it.family.village == village and it.is_resident())
+  away = neighbors.filter(it => it.place != :home).sum(it => it.family.members)
+  gone = 100 * away / max(neighbors.sum(it => it.family.members), 1)
+  var room = road
+  for edit home in homes {
+    if home.family.village != village or home.place != :home { continue }
+    is_moved = home.is_moved_by(warning, shaking, gone, is_harvest)
+    home.heard.push(warning)
+    home.is_stuck = is_moved and home.family.members > room
+    if is_moved and not home.is_stuck {
+      room -= home.family.members
+      home.place = :quay
+      home.has_left_harvest = is_harvest
+    }
+  }
+}
+
+fn take_the_boats(edit homes: List<Home>, worth: Size) {
+  var free: List<Int> = boats.fleet(worth).map(boat => boat.capacity)
+  for edit home in homes {
+    if home.place == :quay and free.find_where(seats => seats >= home.family.members) is some(at) {
+      free[at] -= home.family.members
+      home.place = :mainland
+    }
+  }
+}
+
+// Returns each family that dies, and whether it was on the quay.
+fn end_rumble(
+  edit homes: List<Home>,
+  seed: u64,
+  year: Int,
+  rumble: Rumble,
+) -> List<(Family, Bool)> {
+  eruption = if rumble.ending is :erupted(blast) { some(blast) } else { none }
+  var luck = random.stream(seed, 200 + year), dead = List<(Family, Bool)>()
+  for edit home in homes {
+    if eruption is some(blast) {
+      roll = luck.below(100)
+      if (home.place == :home and roll < home.family.village.danger(blast))
+          or (home.place == :quay and roll < villages.quay_danger(blast)) {
+        dead.push((home.family, home.place == :quay))
+        home.place = :dead
+      }
+    }
+
+    if not home.is_resident() { continue }
+    experience = home.experience(eruption)
+    past = home.past + [(year, experience)]
+    is_worn_out = past.sum(((_, lived)) => lived.hardship) > home.family.roots + 20
+    home = Home {
+      family: home.family,
+      place: if home.place == :mainland and is_worn_out { :emigrated } else { :home },
+      trust: (home.trust + experience.trust_change).clamp(0, 100),
+      past,
+    }
+  }
+
+  dead
+}
+
+fn expect_same_people(game: Game, homes: [Home]) {
+  expect game.island.households.size == homes.size
+  for i, real in game.island.households {
+    expect (real.family, real.place, real.trust)
+      == (homes[i].family, homes[i].place, homes[i].trust)
+    expect real.memories.map(it => (it.year, it.experience)) == homes[i].past
+  }
+}
+
+// Each village that has anyone left gives its commonest view, and its average trust.
+fn expect_opinions(opinions: [chronicle.Opinion], homes: [Home]) {
+  expect opinions.map(it => it.village) == Village.all.filter(
+    village => homes.any(it => it.family.village == village and it.is_resident())
+  )
+  for opinion in opinions {
+    asked = homes.filter(it => it.family.village == opinion.village and it.is_resident())
+    views = asked.map(it => it.past[it.past.size - 1].1)
+    expect opinion.trust == asked.sum(it => it.trust) / asked.size
+    expect views.all(
+      view => views.count(it => it == view) <= views.count(it => it == opinion.experience)
+    )
+  }
+}
+
+// The shares and the warnings are used in turn, again and again.
+fn play_both(seed: u64, budgets: [Shares], orders: [[Warning; 5]]) {
+  var game = Game(seed), homes = families.founders(seed).map(family => Home { family }), weeks = 0
+  for at, mountain in Volcano(seed).years {
+    year = at + 1
+    expect_same_people(game, homes)
+    game.set_shares(budgets[at % budgets.size])
+    spent = game.spending()
+    expect spent.instruments + spent.roads + spent.boats == taxes(homes, year)
+    game.advance()
+    if mountain.rumble is some(rumble) {
+      for week in rumble.weeks {
+        expect_same_people(game, homes)
+        for village in Village.all {
+          warning = orders[weeks % orders.size][Int(village)]
+          game.set_warning(village, warning)
+          road = village.road_capacity(game.worth.roads)
+          take_the_road(
+            edit homes,
+            village,
+            warning,
+            week.shaking,
+            village.harvest == rumble.season,
+            road,
+          )
+        }
+
+        take_the_boats(edit homes, game.worth.boats)
+        game.advance()
+        weeks += 1
+      }
+
+      dead = end_rumble(edit homes, seed, year, rumble)
+      ending = game.chronicle.last_where(it => it.event is :ended(_))?.event
+      some(:ended(outcome)) = ending else panic("the rumble has ended")
+      expect outcome.losses.map(loss => (loss.family, loss.was_on_quay)) == dead
+      expect_opinions(outcome.opinions, homes)
+    }
+
+    if year < 15 {
+      homes.append(families.settlers(seed, year + 1).map(family => Home { family }))
+    }
+  }
+
+  expect game.is_over()
+  expect_same_people(game, homes)
+}
+
+type Budgets = List<Shares> where it.size > 0
+type Orders = List<[Warning; 5]> where it.size > 0
+
+test "a term agrees with the plain model" (seed: u64, budgets: Budgets, orders: Orders) {
+  play_both(seed, budgets, orders)
+}
+
+test "so do the terms that run trust down to nothing, build it up, or crowd the quay" {
+  shares = each(
+    Shares { instruments: 1, roads: 1, boats: 1 },
+    Shares { instruments: 0, roads: 1, boats: 0 },
+  )
+  orders: List<[Warning; 5]> = each(
+    [[:calm; 5]],
+    [[:evacuate; 5]],
+    [[:watch; 5], [:watch; 5], [:watch; 5], [:watch; 5], [:evacuate; 5]],
+  )
+
+  for seed in 0..8 { play_both(u64(seed), [shares], orders) }
+}
