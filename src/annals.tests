@@ -99,3 +99,16 @@ test "the written census counts each household in its own village and place" (
 
   expect squeezed(census(island)) == "{expected} The island {numbers_for(island.households)}"
 }
+
+fn orders_for(warnings: [Warning; 5]) -> Text {
+  game = term_of(7, Shares { instruments: 1, roads: 1, boats: 1 }, warnings, 2)
+  :rumbled(week) = game.chronicle[2].event else panic("island 7 rumbles in its first year")
+  orders(week)
+}
+
+test orders_for {
+  [:calm; 5]                                   => "calm"
+  [:evacuate; 5]                               => "evacuate all"
+  [:watch, :watch, :calm, :watch, :watch]      => "watch ABDE"
+  [:watch, :evacuate, :calm, :calm, :evacuate] => "evacuate BE, watch A"
+}

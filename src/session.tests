@@ -50,3 +50,15 @@ test "asking again changes nothing, not even the readings" (question: Question) 
   for line in lines_of(:ask(question)) { _ = reply(edit game, line) }
   expect game == before
 }
+
+test "a turn's reply tells all that happened in it, and then shows the next" (seed: u64) {
+  var game = Game(seed)
+  while not game.is_over() {
+    already_told = game.chronicle.size
+    answer = reply(edit game, "next")
+    told = game.chronicle[already_told..].map(entry => news.tell(entry.event)).join("")
+    expect answer
+      == told
+        + if game.is_over() { closing(game) } else { screens.current(game) + screens.prompt(game) }
+  }
+}
