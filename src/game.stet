@@ -45,11 +45,15 @@ pub type Game {
   claim every method except [advance, hold_council] { @worth == old @worth }
   claim every method except [set_shares] { @shares == old @shares }
 
+  // Only a year with a rumble has weeks.
+  claim if @date.turn is :week(index) {
+    @volcano.years[@date.year - 1].rumble is some(rumble) and index < rumble.weeks.size
+  }
+
   // Nobody is left on the quay or the mainland between rumbles.
   claim if @date.turn is :council { @island.is_everyone_home() }
 
-  // Whoever is on the mainland was taken there by a boat in the chronicle, and none has fetched
-  // them.
+  // The chronicle's boats account for everyone who has left the island and not come back.
   claim chronicle.taken_off_in(@chronicle)
     == island.people_in(@island.households, :mainland)
       + island.people_in(@island.households, :emigrated)
@@ -226,6 +230,7 @@ spec fn has_judged(was: Household, now: Household, was_ordered: Bool, ending: En
 }
 
 spec fn is_week_lived(game: Game, index: Int, after: Island) -> Bool {
+  opaque
   rumble = game.volcano.years[game.date.year - 1].rumble else return false
   game.island.households.size <= after.households.size and every i, was in game.island.households {
     if index + 1 < rumble.weeks.size {

@@ -377,6 +377,7 @@ pub fn Island.bring_home(edit self, fleet: [Boat]) -> List<Crossing> {
 }
 
 pub spec fn only_gains_newcomers(before: Island, after: Island) -> Bool {
+  opaque
   before.households.size <= after.households.size and every i, now in after.households {
     if i < before.households.size {
       now == before.households[i]

@@ -106,3 +106,11 @@ test "a needless flight halves a household's taxes, for one year" {
   island.look_back(1, none)
   expect (island.taxes(2), island.taxes(3)) == (8, 10)
 }
+
+test "an eruption takes no notice of what anyone thinks of the mayor" (seed: u64) {
+  var fresh = Island(List.filled(100, family(:ashgrove, 1))), devoted = copy fresh
+  for year in 1..=10 { devoted.look_back(year, none) }
+  expect devoted.trust_in(:ashgrove) == 100
+  var luck = random.new(seed), same_luck = random.new(seed)
+  expect devoted.suffer(northern, edit luck) == fresh.suffer(northern, edit same_luck)
+}

@@ -63,7 +63,11 @@ pub fn the_chronicle_goes_by_the_readings(edit one: Game, edit other: Game, inde
   proved require one.chronicle == other.chronicle
   claim result
 
-  one.advance()
-  other.advance()
+  // This step keeps the proof quick.
+  prove bulletin(one.rumble(), index, one.worth.instruments)
+    == bulletin(other.rumble(), index, other.worth.instruments)
+
+  one.pass_week(index)
+  other.pass_week(index)
   one.chronicle == other.chronicle
 }
