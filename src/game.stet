@@ -187,6 +187,12 @@ pub fn Game.advance(edit self) {
   claim never uses Island.cross except [Game.pass_week, Game.end_rumble, Game.end_year]
   claim Island.sail.calls.size == if (old @date).turn is :council { 0 } else { 1 }
 
+  // All else that happens to the islanders is in the two steps that two_mountains.stet covers.
+  claim never uses Island.warn except [Game.pass_week]
+  claim never uses Island.suffer except [Game.pass_week]
+  claim never uses Island.look_back except [Game.pass_week]
+  claim never uses Island.stand_down except [Game.pass_week]
+
   match @date.turn {
     :council => @hold_council()
     :week(index) => @pass_week(index)
@@ -345,6 +351,10 @@ fn warn_villages(
   claim has_each_warning(result, warnings)
   claim island.people_in(people.households, :quay)
     == island.people_in((old people).households, :quay) + chronicle.departures_in(result)
+  claim island.people_in(people.households, :mainland)
+    == island.people_in((old people).households, :mainland)
+  claim island.people_in(people.households, :emigrated)
+    == island.people_in((old people).households, :emigrated)
   claim people.households.size == (old people).households.size
   claim every i, was in (old people).households { has_heard(was, people.households[i], warnings) }
 

@@ -111,6 +111,8 @@ pub fn Household.face_week(edit self, outlook: Outlook, road_room: Size) {
       Place.home
     }
 
+  claim @alarm.is_stuck == ((old self).wants_to_leave(outlook) and @place is :home)
+
   // It remembers an order until it looks back, even if the order is lifted.
   claim (@alarm.highest is :evacuate)
     == (outlook.warning is :evacuate or (old @alarm).highest is :evacuate)

@@ -180,7 +180,8 @@ pub fn Island.warn(
   claim every i, before in old @households {
     if before.family.village == village and before.place is :home {
       now = @households[i]
-      before.wants_to_leave(seen) == (now.place is :quay or now.alarm.is_stuck)
+      now.place is :home | :quay
+        and before.wants_to_leave(seen) == (now.place is :quay or now.alarm.is_stuck)
     }
   }
 
@@ -189,10 +190,11 @@ pub fn Island.warn(
     (before.family.village == village and before.place is :home) or @households[i] == before
   }
 
-  // And all of them remember an order.
+  // All of them remember an order, and none imagines one.
   claim every i, before in old @households {
-    if warning is :evacuate and before.family.village == village and before.place is :home {
-      @households[i].alarm.highest is :evacuate
+    if before.family.village == village and before.place is :home {
+      (@households[i].alarm.highest is :evacuate)
+        == (warning is :evacuate or before.alarm.highest is :evacuate)
     }
   }
 
@@ -222,7 +224,14 @@ fn percent_gone(census: Census) -> villages.Percent {
 }
 
 // Each boat makes one crossing from the quay, with as many households as fit.
-pub fn Island.sail(edit self, fleet: [Boat]) -> List<Crossing> { @cross(fleet, :quay, :mainland) }
+pub fn Island.sail(edit self, fleet: [Boat]) -> List<Crossing> {
+  claim people_in(@households, :quay) == people_in(old @households, :quay) - boats.aboard(result)
+  claim people_in(@households, :mainland)
+    == people_in(old @households, :mainland) + boats.aboard(result)
+  claim result.size == fleet.size and every i in 0..fleet.size { result[i].boat == fleet[i] }
+
+  @cross(fleet, :quay, :mainland)
+}
 
 fn Island.cross(edit self, fleet: [Boat], from: Place, to: Place) -> List<Crossing> {
   proved require (from is :quay and to is :mainland) or (from is :mainland and to is :home)

@@ -1,6 +1,6 @@
-// Proves that what's underground stays there. Each proof plays the same turn under two mountains
-// that look alike from the surface, and shows that nobody could tell them apart. Nothing calls
-// them.
+// Proves that what's underground stays there. Each proof plays the same council or week under two
+// mountains that look alike from the surface, and shows that nobody could tell them apart. Nothing
+// calls them. The claims on `advance` keep it from reaching the islanders in any other way.
 part of game
 
 // Whether the two games differ only in their volcanoes, and in what the instruments have recorded.
@@ -47,8 +47,8 @@ pub fn households_go_by_the_surface(edit one: Game, edit other: Game, index: Siz
     and feel_alike(a, b, index)
   claim result
 
-  one.advance()
-  other.advance()
+  one.pass_week(index)
+  other.pass_week(index)
   is_same_term(one, other)
 }
 
