@@ -3,6 +3,7 @@
 ## Open questions
 - When does the chronicle reveal the truth? SPEC.md says "then". Here that's when the term ends or the mayor resigns, since an earlier look would give away how full the mountain is.
 - What makes an evacuation needless? Here it's what the household saw: it was ordered out, and nothing hit its village. Magma that stalled just below the surface still counts as a false alarm.
+- Must every needless evacuation show in the next one? Here it always lowers trust, and so the urge to obey. But trust stops at 0, a small loss may not delay a household by a whole week, and later rumbles that are called rightly earn it back.
 
 ## Rules that must always hold
 1. Nothing that I do as mayor changes what the volcano does, or when.
@@ -17,7 +18,7 @@
 The in-game `guide` gives the rules that a player needs. These aren't in it.
 - Every term has at least one eruption, and none in its first two years.
 - Shares carry over from year to year. Warnings carry over from week to week, and are lifted when a rumble ends.
-- Warnings can only be set during a rumble, and shares only at the council. A mistaken command doesn't use up the turn.
+- Warnings can only be set during a rumble, and shares only at the council. A mistaken command doesn't use up the turn, and a line of nothing but commas is one.
 - A household leaves, sails, dies or emigrates as a whole. There are no births or natural deaths, and two households of settlers arrive each year after the first.
 - A household that has left home doesn't hear later warnings, and doesn't turn back if its warning is lifted.
 - Seats on the road and in the boats go in the register's order, in which the villages take turns and settlers come last.
