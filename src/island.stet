@@ -229,8 +229,18 @@ pub fn Island.sail(edit self, fleet: [Boat]) -> List<Crossing> {
   claim people_in(@households, :mainland)
     == people_in(old @households, :mainland) + boats.aboard(result)
   claim result.size == fleet.size and every i in 0..fleet.size { result[i].boat == fleet[i] }
+  claim leaves_no_room(@households, :quay, result)
 
   @cross(fleet, :quay, :mainland)
+}
+
+// No household is left on the shore while a boat has room for it.
+spec fn leaves_no_room(households: [Household], shore: Place, crossings: [Crossing]) -> Bool {
+  every waiting in households {
+    waiting.place != shore or every trip in crossings {
+      trip.passengers + waiting.family.members > trip.boat.capacity
+    }
+  }
 }
 
 fn Island.cross(edit self, fleet: [Boat], from: Place, to: Place) -> List<Crossing> {
@@ -244,13 +254,7 @@ fn Island.cross(edit self, fleet: [Boat], from: Place, to: Place) -> List<Crossi
     @households[i] == before or (before.place == from and @households[i].place == to)
   }
 
-  // No household is left behind while a boat has room for it.
-  claim every waiting in @households {
-    waiting.place != from or every trip in result {
-      trip.passengers + waiting.family.members > trip.boat.capacity
-    }
-  }
-
+  claim leaves_no_room(@households, from, result)
   claim result.size == fleet.size
   claim every i in 0..fleet.size { result[i].boat == fleet[i] }
 
