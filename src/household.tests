@@ -96,6 +96,14 @@ test "what a household makes of an eruption that struck its village" {
   expect experience_of(90, [order, quiet_week], disaster) == :unwarned
 }
 
+test "a household that found the road full remembers it, even if it later gave up" {
+  expect experience_of(50, [order, quiet_week], nothing, road_room: 0) == :queued_for_nothing
+
+  // Only the shaking tips this one into going.
+  shaken = Outlook { ..order, shaking: :violent }
+  expect experience_of(85, [shaken, order], disaster, road_room: 0) == :stranded
+}
+
 test "a household doesn't hear an order that's given after it has left" {
   panic_week = Outlook { ..quiet_week, shaking: :violent }
   expect experience_of(20, [panic_week, order], nothing) == :fled_unbidden

@@ -47,6 +47,15 @@ test "a false alarm is reported, along with what it cost in trust" with scenario
   })
 }
 
+test "a village that queued doesn't say that it stayed put, once its order is lifted"
+    with scenarios {
+  with_program(() => {
+    output = run_command("--seed 10", input: "\nevacuate ashgrove\n\ncalm ashgrove\n\n").stdout
+    expect output.contains("The road is too full for 80 more.")
+    expect output.contains("Days in a queue of carts") and not output.contains("We stayed put")
+  })
+}
+
 test "the chronicle records who left and who came back, and accounts for everyone" with scenarios {
   with_program(() => {
     output = play("\nevacuate dunmere\nwatch a b\n\n")
