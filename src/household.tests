@@ -137,3 +137,62 @@ test "an order costs far less when the mountain erupts elsewhere than when nothi
 test "an upheaval cuts a household's tax by a quarter, by half or to nothing" {
   expect [0, ruin / 4, ruin / 2, ruin].has(each(Experience.all).hardship)
 }
+
+// What someone who watched one household through a rumble would have seen.
+data Story {
+  heard: List<Warning> = [],
+  was_turned_back: Bool = false,
+  has_left: Bool = false,
+  has_left_harvest: Bool = false,
+  is_on_quay: Bool = false,
+}
+
+// Whether the household can truthfully say this of the rumble.
+fn Story.bears_out(self, experience: Experience, seen: Aftermath) -> Bool {
+  (was_ordered, was_watched) = (@heard.has(:evacuate), @heard.has(:watch))
+  (was_left_alone, never_tried) = (not was_ordered and not was_watched, not @was_turned_back)
+  is_struck = seen.is_village_struck
+  match experience {
+    :left_in_peace => not is_struck and was_left_alone and not @has_left
+    :fled_unbidden => not is_struck and was_left_alone and @has_left
+    :packed_for_nothing => not is_struck and was_watched and not was_ordered and not @has_left
+    :left_on_a_watch => not is_struck and was_watched and not was_ordered and @has_left
+    :ignored_the_order => not seen.has_erupted and was_ordered and never_tried and not @has_left
+    :queued_for_nothing => not seen.has_erupted and @was_turned_back and not @has_left
+    :fled_for_nothing => not seen.has_erupted and was_ordered and @has_left
+    :lost_the_harvest => not seen.has_erupted and was_ordered and @has_left_harvest
+    :spared => seen.has_erupted and not is_struck and was_ordered
+    :saved => is_struck and was_ordered and @has_left
+    :forewarned => is_struck and was_watched and not was_ordered and @has_left
+    :should_have_gone => is_struck and was_ordered and never_tried and not @has_left
+    :stranded => if @has_left {
+      @is_on_quay and seen.is_quay_struck
+    } else {
+      is_struck and @was_turned_back
+    }
+    :unwarned => is_struck and @heard.last() != some(:evacuate)
+  }
+}
+
+test "whatever a household goes through, it remembers only what really happened to it" (
+  family: Family,
+  weeks: List<(Outlook, Bool)>,
+  gets_a_seat: Bool,
+) {
+  var home = Household(family, :home), story = Story {}
+  for (outlook, is_road_open) in weeks {
+    if story.has_left { break }
+    sets_out = home.wants_to_leave(outlook)
+    home.face_week(outlook, if is_road_open { 100 } else { 0 })
+    story.heard.push(outlook.warning)
+    story.was_turned_back = story.was_turned_back or (sets_out and not is_road_open)
+    story.has_left = sets_out and is_road_open
+    story.has_left_harvest = story.has_left and outlook.is_harvest
+  }
+
+  story.is_on_quay = story.has_left and not gets_a_seat
+  if story.has_left and gets_a_seat { home.move_to(:mainland) }
+  seen = each(nothing, elsewhere, wave, disaster, Aftermath { ..disaster, is_quay_struck: true })
+  home.look_back(1, seen)
+  expect story.bears_out(home.memories[0].experience, seen)
+}
