@@ -21,6 +21,7 @@ The in-game `guide` gives the rules that a player needs. These aren't in it.
 - Warnings can only be set during a rumble, and shares only at the council. A mistaken command doesn't use up the turn, and a line of nothing but commas is one.
 - A household leaves, sails, dies or emigrates as a whole. There are no births or natural deaths, and two households of settlers arrive each year after the first.
 - A household that has left home doesn't hear later warnings, and doesn't turn back if its warning is lifted.
+- A household that finds the road full counts as having tried to go for the rest of that rumble, even if it later gives up.
 - Seats on the road and in the boats go in the register's order, in which the villages take turns and settlers come last.
 - An order counts as needless even if the mountain erupts on another side, though it then costs much less trust.
 - Taxes are a crown a head. Last year's upheaval cuts a household's tax by a quarter, by half or to nothing.

@@ -21,7 +21,8 @@ pub data Alarm {
   highest: Warning = :calm,
   latest: Warning = :calm,
   weeks_warned: Size = 0,
-  is_stuck: Bool = false,  // It tried to leave this week, and the road was full.
+  is_stuck: Bool = false,    // It tried to leave this week, and the road was full.
+  has_queued: Bool = false,  // It was stuck in any week of this rumble.
   has_left_harvest: Bool = false,
 }
 
@@ -119,6 +120,7 @@ pub fn Household.face_week(edit self, outlook: Outlook, road_room: Size) {
 
   wants_to_leave = @wants_to_leave(outlook)
   is_leaving = wants_to_leave and @family.members <= road_room
+  is_stuck = wants_to_leave and not is_leaving
   if is_leaving { @place = :quay }
   @alarm = Alarm {
     highest: if Int(outlook.warning) > Int(@alarm.highest) {
@@ -128,7 +130,8 @@ pub fn Household.face_week(edit self, outlook: Outlook, road_room: Size) {
     },
     latest: outlook.warning,
     weeks_warned: if outlook.warning is :calm { 0 } else { @alarm.weeks_warned + 1 },
-    is_stuck: wants_to_leave and not is_leaving,
+    is_stuck,
+    has_queued: @alarm.has_queued or is_stuck,
     has_left_harvest: is_leaving and outlook.is_harvest,
   }
 }
@@ -162,7 +165,7 @@ fn Household.experience_of_disaster(self) -> Experience {
   }
 
   if @alarm.latest is not :evacuate { return :unwarned }
-  if @alarm.is_stuck { :stranded } else { :should_have_gone }
+  if @alarm.has_queued { :stranded } else { :should_have_gone }
 }
 
 fn Household.experience_of_safety(self, seen: Aftermath) -> Experience {
@@ -171,7 +174,7 @@ fn Household.experience_of_safety(self, seen: Aftermath) -> Experience {
     :calm => if has_left { :fled_unbidden } else { :left_in_peace }
     :watch => if has_left { :left_on_a_watch } else { :packed_for_nothing }
     :evacuate if seen.has_erupted => :spared
-    :evacuate if @alarm.is_stuck => :queued_for_nothing
+    :evacuate if not has_left and @alarm.has_queued => :queued_for_nothing
     :evacuate if not has_left => :ignored_the_order
     :evacuate => if @alarm.has_left_harvest { :lost_the_harvest } else { :fled_for_nothing }
   }

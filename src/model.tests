@@ -17,7 +17,7 @@ data Home {
   trust: Int = 70,
   past: List<(Int, Experience)> = [],  // by year
   heard: List<Warning> = [],           // in each week of this rumble that it began at home
-  is_stuck: Bool = false,
+  weeks_queued: Int = 0,
   has_left_harvest: Bool = false,
 }
 
@@ -39,7 +39,7 @@ fn Home.experience(self, eruption: Eruption?) -> Experience {
       if has_left and was_ordered { return :saved }
       if has_left and was_watched { return :forewarned }
       if has_left or @heard.last() != some(:evacuate) { return :unwarned }
-      return if @is_stuck { :stranded } else { :should_have_gone }
+      return if @weeks_queued > 0 { :stranded } else { :should_have_gone }
     }
 
     if was_ordered { return :spared }
@@ -50,7 +50,7 @@ fn Home.experience(self, eruption: Eruption?) -> Experience {
   }
 
   if was_ordered {
-    return if @is_stuck { :queued_for_nothing } else { :ignored_the_order }
+    return if @weeks_queued > 0 { :queued_for_nothing } else { :ignored_the_order }
   }
 
   if was_watched {
@@ -87,8 +87,9 @@ fn take_the_road(
     if home.family.village != village or home.place != :home { continue }
     is_moved = home.is_moved_by(warning, shaking, gone, is_harvest)
     home.heard.push(warning)
-    home.is_stuck = is_moved and home.family.members > room
-    if is_moved and not home.is_stuck {
+    if is_moved and home.family.members > room {
+      home.weeks_queued += 1
+    } else if is_moved {
       room -= home.family.members
       home.place = :quay
       home.has_left_harvest = is_harvest
