@@ -107,6 +107,13 @@ test "a needless flight halves a household's taxes, for one year" {
   expect (island.taxes(2), island.taxes(3)) == (8, 10)
 }
 
+test "a household that sat out an eruption on the far side pays its full tax" {
+  var island = Island([family(:dunmere, 4, roots: 85)])
+  expect island.warn(:dunmere, :evacuate, spring) == Departure { left: 0, stuck: 0 }
+  island.look_back(1, northern)
+  expect island.taxes(2) == 4
+}
+
 test "an eruption takes no notice of what anyone thinks of the mayor" (seed: u64) {
   var fresh = Island(List.filled(100, family(:ashgrove, 1))), devoted = copy fresh
   for year in 1..=10 { devoted.look_back(year, none) }
