@@ -210,8 +210,8 @@ pub fn Household.look_back(edit self, year: Int, seen: Aftermath) {
     @trust > old @trust or @trust == 100
   }
 
-  // Whoever set out pays less tax for it.
-  claim @place is :home or @hardship_in(year) > 0
+  // Those who set out or whose village was struck suffer hardship, and nobody else does.
+  claim (@hardship_in(year) > 0) == (@place is not :home or seen.is_village_struck)
 
   experience = @experience(seen)
   @memories.push(Memory { year, experience })
