@@ -24,7 +24,7 @@ The in-game `guide` gives the rules that a player needs. These aren't in it.
 - A household that finds the road full counts as having tried to go for the rest of that rumble, even if it later gives up.
 - Seats on the road and in the boats go in the register's order, in which the villages take turns and settlers come last.
 - An order counts as needless even if the mountain erupts on another side, though it then costs much less trust.
-- Taxes are a crown a head. Last year's upheaval cuts a household's tax by a quarter, by half or to nothing.
+- Taxes are a crown a head. Last year's upheaval cuts a household's tax by a quarter, by half or to nothing, but only if it left home or its village was struck.
 - The verdict compares the deaths with those of the same years under equal shares and no warnings.
 - After a resignation in a rumble, the chronicle reveals the rest of that rumble, and nothing of later years.
 - The exit code is 0 however the term went, and 2 for a bad option or input that can't be read.

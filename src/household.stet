@@ -43,6 +43,7 @@ pub table Experience | trust_change: Int | hardship: Hardship {
   queued_for_nothing | -10               | 0
   fled_for_nothing   | -12               | 10
   lost_the_harvest   | -18               | 20
+  passed_over        | -4                | 0
   spared             | -4                | 5
   saved              | 25                | 10
   forewarned         | 10                | 10
@@ -173,7 +174,7 @@ fn Household.experience_of_safety(self, seen: Aftermath) -> Experience {
   match @alarm.highest {
     :calm => if has_left { :fled_unbidden } else { :left_in_peace }
     :watch => if has_left { :left_on_a_watch } else { :packed_for_nothing }
-    :evacuate if seen.has_erupted => :spared
+    :evacuate if seen.has_erupted => if has_left { :spared } else { :passed_over }
     :evacuate if not has_left and @alarm.has_queued => :queued_for_nothing
     :evacuate if not has_left => :ignored_the_order
     :evacuate => if @alarm.has_left_harvest { :lost_the_harvest } else { :fled_for_nothing }

@@ -84,6 +84,7 @@ test "what a household makes of a rumble that didn't touch its village" {
   expect experience_of(50, [order], nothing) == :fled_for_nothing
   expect experience_of(30, [Outlook { ..order, is_harvest: true }], nothing) == :lost_the_harvest
   expect experience_of(50, [order], elsewhere) == :spared
+  expect experience_of(90, [order], each(elsewhere, wave)) == :passed_over
   expect experience_of(50, [order], wave) == :stranded
 }
 
@@ -130,7 +131,7 @@ test "enough hardship drives a household away" {
 test "an order costs far less when the mountain erupts elsewhere than when nothing happens" {
   unrewarded =
     each(Experience.ignored_the_order, :queued_for_nothing, :fled_for_nothing, :lost_the_harvest)
-  expect 2 * Experience.spared.trust_change >= unrewarded.trust_change
+  expect 2 * each(Experience.spared, :passed_over).trust_change >= unrewarded.trust_change
   expect Experience.lost_the_harvest.trust_change <= unrewarded.trust_change
 }
 
@@ -161,7 +162,8 @@ fn Story.bears_out(self, experience: Experience, seen: Aftermath) -> Bool {
     :queued_for_nothing => not seen.has_erupted and @was_turned_back and not @has_left
     :fled_for_nothing => not seen.has_erupted and was_ordered and @has_left
     :lost_the_harvest => not seen.has_erupted and was_ordered and @has_left_harvest
-    :spared => seen.has_erupted and not is_struck and was_ordered
+    :passed_over => seen.has_erupted and not is_struck and was_ordered and not @has_left
+    :spared => seen.has_erupted and not is_struck and was_ordered and @has_left
     :saved => is_struck and was_ordered and @has_left
     :forewarned => is_struck and was_watched and not was_ordered and @has_left
     :should_have_gone => is_struck and was_ordered and never_tried and not @has_left

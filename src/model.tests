@@ -42,7 +42,8 @@ fn Home.experience(self, eruption: Eruption?) -> Experience {
       return if @weeks_queued > 0 { :stranded } else { :should_have_gone }
     }
 
-    if was_ordered { return :spared }
+    if was_ordered and has_left { return :spared }
+    if was_ordered { return :passed_over }
   }
 
   if was_ordered and has_left {

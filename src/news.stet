@@ -133,6 +133,7 @@ pub table saying(experience: Experience) -> Str {
   :queued_for_nothing => "Days in a queue of carts, and for nothing."
   :fled_for_nothing   => "All that way, and not a tile out of place."
   :lost_the_harvest   => "A year's work rotted while we were away."
+  :passed_over        => "It was real enough, but it passed us by."
   :spared             => "It was real enough, but it wasn't us."
   :saved              => "The house is gone. Thanks to you, we aren't."
   :forewarned         => "A hint was enough for us, thank heaven."
