@@ -39,6 +39,14 @@ test "silence, panic and resignation are each remembered for what they were" {
   expect write(term_of(7, :calm, 2)).contains("You resigned in year 2")
 }
 
+test "a mayor who never spoke hasn't cried wolf, however many the mountain drove away" {
+  expect write(term_of(425, :calm, 200)).contains("the Sleeper")
+}
+
+test "a mayor who ordered everyone out in every rumble has, however few got away" {
+  expect write(term_of(182, :evacuate, 200)).contains("Cried Wolf")
+}
+
 test "the verdict gives the term's own toll, beside a silent mayor's" (seed: u64) {
   (game, silent) = (term_of(seed, :evacuate, 200), term_of(seed, :calm, 200))
   census = game.island.census()
