@@ -1,6 +1,7 @@
 // Sums up a term. Since the volcano ignores the mayor, the same years can be run again without one.
 import ./chronicle { Entry }
 import ./game { Game }
+import ./island { Census }
 import ./prose { heading, paragraph, people }
 import ./volcano { term_years }
 
@@ -13,17 +14,62 @@ fn rescue(dead: Int, unwarned_dead: Int) -> Rescue {
   if 3 * dead <= 2 * unwarned_dead { :part } else { :little }
 }
 
-table epithet(rescue: Rescue, has_cried_wolf: Bool) -> Str {
-  :needless | false => "the Lucky"
-  :most     | false => "the Shepherd, who knew when to speak"
-  :part     | false => "the Diligent, who was nearly in time"
-  :little   | false => "the Sleeper, who kept the peace of the graveyard"
-  :most     | true  => "the Bell Ringer, who saved the island and wore it out"
-  _         | true  => "the Mayor Who Cried Wolf"
+table Title   | words: Str {
+  lucky       | "the Lucky"
+  shepherd    | "the Shepherd, who knew when to speak"
+  diligent    | "the Diligent, who was nearly in time"
+  sleeper     | "the Sleeper, who kept the peace of the graveyard"
+  bell_ringer | "the Bell Ringer, who saved the island and wore it out"
+  cried_wolf  | "the Mayor Who Cried Wolf"
+}
+
+table epithet(rescue: Rescue, has_cried_wolf: Bool) -> Title {
+  :needless | false => :lucky
+  :most     | false => :shepherd
+  :part     | false => :diligent
+  :little   | false => :sleeper
+  :most     | true  => :bell_ringer
+  _         | true  => :cried_wolf
+}
+
+// What the mayor said. A false alarm is a rumble that had an order and no eruption.
+data Conduct { rumbles: Size = 0, false_alarms: Size = 0, has_warned: Bool = false }
+
+fn conduct_in(chronicle: [Entry]) -> Conduct {
+  var conduct = Conduct {}, has_ordered = false
+  for entry in chronicle {
+    match entry.event {
+      :rumbled(week) => for response in week.responses {
+        if response.warning is not :calm { conduct.has_warned = true }
+        if response.warning is :evacuate { has_ordered = true }
+      }
+      :ended(outcome) => {
+        conduct.rumbles += 1
+        if has_ordered and outcome.eruption is none { conduct.false_alarms += 1 }
+        has_ordered = false
+      }
+      :founded(_) | :settled(_) | :spent(_) | :slept => {}
+    }
+  }
+
+  conduct
 }
 
 // A term in which this many people leave for good has had too many alarms.
 const exodus = 75
+
+fn title_for(conduct: Conduct, census: Census, unwarned_dead: Size) -> Title {
+  // Whatever the mountain did, no name blames or praises the mayor for words that were never said.
+  claim if result is :cried_wolf | :bell_ringer { conduct.false_alarms > 0 }
+  claim if result is :shepherd | :diligent { conduct.has_warned }
+
+  // Nor does it overlook a term of false alarms, or invent or hide a graveyard.
+  claim if 2 * conduct.false_alarms > conduct.rumbles { result is :cried_wolf | :bell_ringer }
+  claim if result is :sleeper { census.dead > 0 }
+  claim if result is :lucky { census.dead == 0 }
+
+  epithet(rescue(census.dead, unwarned_dead), census.emigrated >= exodus)
+}
 
 fn decisions_in(chronicle: [Entry]) -> Int {
   chronicle.count(entry => entry.event is :spent(_) | :rumbled(_))
@@ -45,8 +91,8 @@ pub fn write(game: Game) -> Text {
 
   // Only the last turn of the last year ends the twin's term.
   legacy = if twin.is_over() {
-    title = epithet(rescue(census.dead, unwarned_dead), census.emigrated >= exodus)
-    "After {term_years} years, the island remembers you as {title}."
+    title = title_for(conduct_in(game.chronicle), census, unwarned_dead)
+    "After {term_years} years, the island remembers you as {title.words}."
   } else {
     "You resigned in year {game.date.year}, too soon to earn a name."
   }

@@ -25,6 +25,32 @@ fn term_of(seed: u64, warning: household.Warning, turns: Int) -> Game {
   game
 }
 
+test "a false alarm is a rumble with an order in any week, and no eruption" (
+  seed: u64,
+  orders: [household.Warning; 15],
+  village: Village,
+) {
+  // Each year's warning is given in the rumble's first week, and lifted in its second.
+  var game = Game(seed)
+  while not game.is_over() {
+    if game.date.turn is :week(index) {
+      game.set_warning(village, if index == 0 { orders[game.date.year - 1] } else { :calm })
+    }
+
+    game.advance()
+  }
+
+  var expected = Conduct {}
+  for at, year in (game.revelation() else panic("the term is over")).years {
+    if year.rumble is none { continue }
+    expected.rumbles += 1
+    if orders[at] is not :calm { expected.has_warned = true }
+    if orders[at] is :evacuate and not year.erupts() { expected.false_alarms += 1 }
+  }
+
+  expect conduct_in(game.chronicle) == expected
+}
+
 test "the twin is the game that a silent mayor had reached" (seed: u64, turns: u8) {
   twin = unwarned_twin(term_of(seed, :evacuate, turns))
   expect twin.chronicle == term_of(seed, :calm, turns).chronicle
