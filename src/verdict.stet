@@ -55,7 +55,7 @@ fn conduct_in(chronicle: [Entry]) -> Conduct {
   conduct
 }
 
-// A term in which this many people leave for good has had too many alarms.
+// A term in which this many people leave for good had no false alarm to spare.
 const exodus = 75
 
 fn title_for(conduct: Conduct, census: Census, unwarned_dead: Size) -> Title {
@@ -68,7 +68,13 @@ fn title_for(conduct: Conduct, census: Census, unwarned_dead: Size) -> Title {
   claim if result is :sleeper { census.dead > 0 }
   claim if result is :lucky { census.dead == 0 }
 
-  epithet(rescue(census.dead, unwarned_dead), census.emigrated >= exodus)
+  has_cried_wolf = 2 * conduct.false_alarms > conduct.rumbles
+    or (conduct.false_alarms > 0 and census.emigrated >= exodus)
+  if conduct.has_warned or has_cried_wolf {
+    return epithet(rescue(census.dead, unwarned_dead), has_cried_wolf)
+  }
+
+  if census.dead == 0 { :lucky } else { :sleeper }
 }
 
 fn decisions_in(chronicle: [Entry]) -> Int {

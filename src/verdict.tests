@@ -12,6 +12,24 @@ test rescue {
   120, 100 => :little
 }
 
+fn title_after(false_alarms: Size, emigrated: Size, dead: Size) -> Title {
+  title_for(
+    Conduct { rumbles: 12, false_alarms, has_warned: true },
+    Census { emigrated, dead },
+    100,
+  )
+}
+
+test title_after {
+  6, 74, 25 => :shepherd
+  6, 74, 26 => :diligent
+  6, 74, 67 => :sleeper
+  0, 75, 25 => :shepherd
+  1, 75, 25 => :bell_ringer
+  7, 0, 25  => :bell_ringer
+  7, 0, 26  => :cried_wolf
+}
+
 fn term_of(seed: u64, warning: household.Warning, turns: Int) -> Game {
   var game = Game(seed)
   for _ in 0..turns {
