@@ -78,6 +78,16 @@ test "the truth is told once, after the last chronicle" with scenarios {
   })
 }
 
+test "a silent mayor with another toll than the verdict's is told why" with scenarios {
+  with_program(() => {
+    output = play("spend 1 0 0" + "\n".repeat(200)).words().list().join(" ")
+    expect output.contains("the mountain killed 277 people")
+    expect output.contains(
+      "shared the taxes equally and gave no warnings, it would have killed 281."
+    )
+  })
+}
+
 test "a random island can be played again by its number" with scenarios {
   with_program(() => {
     first = run_command("", input: "\n\n\n").stdout
