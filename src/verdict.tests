@@ -1,3 +1,4 @@
+import ./budget { Shares }
 import ./villages { Village }
 import ./household
 
@@ -102,4 +103,20 @@ test "the verdict gives the term's own toll, beside a silent mayor's" (seed: u64
       "killed {people(census.dead)}, and {census.emigrated} left for good. Under a mayor who gave no "
         + "warnings, it would have killed {silent.island.census().dead}."
     )
+}
+
+test "playing as the mayor whom the verdict describes gives the toll that it says" (
+  seed: u64,
+  shares: Shares,
+) {
+  var game = Game(seed), described = Game(seed)
+  game.set_shares(shares)
+  while not game.is_over() { game.advance() }
+  told = write(game).words().list().join(" ")
+
+  // A reader takes the other mayor to differ only in the ways that the verdict names.
+  equal = Shares { instruments: 1, roads: 1, boats: 1 }
+  described.set_shares(if told.contains("shared the taxes equally") { equal } else { shares })
+  while not described.is_over() { described.advance() }
+  expect told.contains("it would have killed {described.island.census().dead}.")
 }
