@@ -25,7 +25,7 @@ The in-game `guide` gives the rules that a player needs. These aren't in it.
 - Seats on the road and in the boats go in the register's order, in which the villages take turns and settlers come last.
 - An order counts as needless even if the mountain erupts on another side, though it then costs much less trust.
 - Taxes are a crown a head. Last year's upheaval cuts a household's tax by a quarter, by half or to nothing, but only if it left home or its village was struck.
-- The verdict compares the deaths with those of the same years under equal shares and no warnings.
+- The verdict compares the deaths with those of the same years under equal shares and no warnings, and says so.
 - The mayor has cried wolf after false alarms in more than half of the rumbles, or after any if 75 people or more have emigrated. A false alarm here is a rumble with an order and no eruption. A mayor who never warned anyone is the Sleeper, or the Lucky if nobody died.
 - After a resignation in a rumble, the chronicle reveals the rest of that rumble, and nothing of later years.
 - The exit code is 0 however the term went, and 2 for a bad option or input that can't be read.

@@ -93,7 +93,8 @@ pub fn write(game: Game) -> Text {
   census = game.island.census()
   unwarned_dead = twin.island.census().dead
   toll = "In your time the mountain killed {people(census.dead)}, and {census.emigrated} left for "
-    + "good. Under a mayor who gave no warnings, it would have killed {unwarned_dead}."
+    + "good. Under a mayor who shared the taxes equally and gave no warnings, it would have killed "
+    + "{unwarned_dead}."
 
   // Only the last turn of the last year ends the twin's term.
   legacy = if twin.is_over() {

@@ -100,8 +100,8 @@ test "the verdict gives the term's own toll, beside a silent mayor's" (seed: u64
     .list()
     .join(" ")
     .contains(
-      "killed {people(census.dead)}, and {census.emigrated} left for good. Under a mayor who gave no "
-        + "warnings, it would have killed {silent.island.census().dead}."
+      "killed {people(census.dead)}, and {census.emigrated} left for good. Under a mayor who shared "
+        + "the taxes equally and gave no warnings, it would have killed {silent.island.census().dead}."
     )
 }
 
