@@ -315,6 +315,9 @@ fn Game.pass_week(edit self, index: Size) {
 
   claim before Island.cross(_, fleet, _, _) { fleet == boats.fleet((old @worth).boats) }
 
+  // The boats wait for this week's arrivals at the quay.
+  claim before Island.warn(_, _, _, _) { Island.sail never called }
+
   shown = bulletin(@rumble(), index, @worth.instruments)
   conditions = Conditions {
     season: shown.season,
@@ -391,6 +394,12 @@ fn Game.end_rumble(edit self) {
   claim before Island.suffer(_, blast, _) { is_true_ending(old @volcano, (old @date).year, blast) }
   claim before Island.look_back(_, year, seen) {
     year == (old @date).year and is_true_ending(old @volcano, year, seen)
+  }
+
+  // Nobody is brought home into the eruption, or before they've judged the mayor.
+  claim before Island.suffer(people, _, _) { people == old @island }
+  claim before Island.look_back(_, _, _) {
+    Island.cross never called and Island.stand_down never called
   }
 
   claim Island.suffer.calls.size == if (old self).rumble().ending is :erupted(_) { 1 } else { 0 }

@@ -23,6 +23,10 @@ pub fn reply(edit game: Game, line: Str) -> Text {
   claim never uses Game.new except [closing]
   claim never uses Game.advance except [obey, closing]
 
+  // The command that was typed is carried out once, and no other is.
+  claim before obey(_, obeyed) { commands.parse(line) returned obeyed }
+  claim obey.calls.size == if commands.parse(line) fails _ { 0 } else { 1 }
+
   // A mistaken command changes nothing.
   claim if commands.parse(line) fails _ { game == old game }
 
