@@ -3,7 +3,10 @@
 ## Open questions
 - When does the chronicle reveal the truth? SPEC.md says "then". Here that's when the term ends or the mayor resigns, since an earlier look would give away how full the mountain is.
 - What makes an evacuation needless? Here it's what the household saw: it was ordered out, and nothing hit its village. Magma that stalled just below the surface still counts as a false alarm.
-- Must every needless evacuation show in the next one? Here it always lowers trust, and so the urge to obey. But trust stops at 0, a small loss may not delay a household by a whole week, and later rumbles that are called rightly earn it back.
+- Must every needless evacuation show in the next one? Here it always lowers trust, and so the urge to obey. But trust stops at 0, a small loss may not delay a household by a whole week, and later rumbles that are called rightly earn it back. In about one case in sixteen, just as many want to leave in the first week of the next order, and in one in five just as many get out, since the road is the limit. The alternative is that a household sits out a week of the next order for each needless one.
+- Should a household that left ahead of an order be judged by it? Here it never hears it. So it gains trust from a false alarm if it had fled unwarned, and blames the mayor for a missing order if its village is struck, even if the order came in good time. The alternative is that warnings reach the quay and the mainland.
+- Should every abandoned harvest count? Here one is only lost to an order that's followed by no eruption. A household that leaves at harvest on a watch, by itself, or for an eruption on another side loses no more than in any other season. The alternative is that it loses the year's tax too.
+- Should a line of input have a size limit? Here it has none, and a line of 100 MB can take 1 GB of memory. The alternative is to refuse a longer line than anyone would type.
 
 ## Rules that must always hold
 1. Nothing that I do as mayor changes what the volcano does, or when.
@@ -25,7 +28,7 @@ The in-game `guide` gives the rules that a player needs. These aren't in it.
 - Seats on the road and in the boats go in the register's order, in which the villages take turns and settlers come last.
 - An order counts as needless even if the mountain erupts on another side, though it then costs much less trust.
 - Taxes are a crown a head. Last year's upheaval cuts a household's tax by a quarter, by half or to nothing, but only if it left home or its village was struck.
-- The verdict compares the deaths with those of the same years under equal shares and no warnings, and says so.
+- The verdict compares the deaths with those of the same years under equal shares and no warnings.
 - The mayor has cried wolf after false alarms in more than half of the rumbles, or after any if 75 people or more have emigrated. A false alarm here is a rumble with an order and no eruption. A mayor who never warned anyone is the Sleeper, or the Lucky if nobody died.
 - After a resignation in a rumble, the chronicle reveals the rest of that rumble, and nothing of later years.
-- The exit code is 0 however the term went, and 2 for a bad option or input that can't be read.
+- The exit code is 0 however the term went, 2 for a bad option or input that can't be read, 101 if the output can't be written, and 141 if its pipe is closed.
