@@ -1,4 +1,5 @@
 // Writes out the chronicle: what the island did and lost, year by year.
+import ./budget { Spending }
 import ./chronicle { Entry, Outcome, WeekRecord }
 import ./household { Warning }
 import ./island { Island }
@@ -20,12 +21,17 @@ fn write_entry(entry: Entry) -> Text {
   match entry.event {
     :founded(founders) => "  The mayor took office over {people(founders.sum(it => it.members))}.\n"
     :settled(settlers) => "  {settlers.sum(family => family.members)} settlers came.\n"
-    :spent(crowns) => "  Spent {crowns.instruments} on instruments, {crowns.roads} on roads and "
-      + "{crowns.boats} on boats.\n"
+    :spent(spent) => write_spending(spent)
     :slept => "  The mountain slept.\n"
     :rumbled(week) => write_week(week)
     :ended(outcome) => write_outcome(outcome)
   }
+}
+
+fn write_spending(spent: Spending) -> Text {
+  saved = if spent.chest > 0 { "  Put {spent.chest} in the relief chest.\n" } else { "" }
+  "  Spent {spent.instruments} on instruments, {spent.roads} on roads and "
+    + "{spent.boats} on boats.\n{saved}"
 }
 
 // A week in which nobody was warned and nobody moved isn't worth the ink.

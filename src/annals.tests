@@ -24,9 +24,12 @@ fn facts_of(entry: Entry) -> List<Text> {
   match entry.event {
     :founded(founders) => facts.push("over {founders.sum(it => it.members)} people")
     :settled(settlers) => facts.push("Year {entry.year} {settlers.sum(it => it.members)} settlers")
-    :spent(spent) => facts.push(
-      "Spent {spent.instruments} on instruments, {spent.roads} on roads and {spent.boats} on boats"
-    )
+    :spent(spent) => {
+      facts.push(
+        "Spent {spent.instruments} on instruments, {spent.roads} on roads and {spent.boats} on boats"
+      )
+      if spent.chest > 0 { facts.push("Put {spent.chest} in the relief chest") }
+    }
     :slept => facts.push("slept")
     :rumbled(week) => {
       for response in week.responses {

@@ -1,6 +1,6 @@
 // The island's own record of the term. It holds only what the islanders could know.
 import ./boats { Crossing }
-import ./budget { Crowns }
+import ./budget { Spending }
 import ./household { Experience, Family, Warning }
 import ./instruments { Reading }
 import ./island { Departure, Loss }
@@ -34,7 +34,7 @@ pub data Outcome {
 pub type Event =
   | founded(List<Family>)
   | settled(List<Family>)
-  | spent(Crowns)
+  | spent(Spending)
   | slept
   | rumbled(WeekRecord)
   | ended(Outcome)
@@ -69,6 +69,10 @@ pub spec fn taken_off_in(chronicle: [Entry]) -> Int {
     :ended(outcome) => -boats.aboard(outcome.crossings_home)
     :founded(_) | :settled(_) | :spent(_) | :slept => 0
   })
+}
+
+pub spec fn saved_in(chronicle: [Entry]) -> Int {
+  chronicle.sum(entry => if entry.event is :spent(spent) { spent.chest } else { 0 })
 }
 
 pub spec fn departures_in(responses: [Response]) -> Int {

@@ -18,7 +18,7 @@ pub type Command =
 pub table Mistake | message: Str {
   unknown_command | "I don't know that command. Type \"help\" for the list."
   extra_words     | "That command takes nothing after it."
-  bad_shares      | "Give three shares, for instruments, roads and boats, as in \"spend 2 1 1\"."
+  bad_shares      | "Give three shares, as in \"spend 2 1 1\", or add a fourth for the chest."
   huge_share      | "Shares are only proportions. Keep each one to a million or less."
   no_shares       | "The taxes have to go somewhere. Make at least one share more than 0."
   bad_villages    | "Name some villages, by their first letters if you like, or say \"all\"."
@@ -70,10 +70,12 @@ fn alone(take command: Command, rest: [Str]) -> Command {
 }
 
 fn parse_shares(words: [Str]) -> Shares {
-  [first, second, third] = words else fail Mistake.bad_shares
-  (instruments, roads, boats) = (parse_share(first), parse_share(second), parse_share(third))
-  if instruments + roads + boats == 0 { fail Mistake.no_shares }
-  Shares { instruments, roads, boats }
+  if words.size is not (3 | 4) { fail Mistake.bad_shares }
+  (instruments, roads, boats) =
+    (parse_share(words[0]), parse_share(words[1]), parse_share(words[2]))
+  chest = if words.size == 4 { parse_share(words[3]) } else { 0 }
+  if instruments + roads + boats + chest == 0 { fail Mistake.no_shares }
+  Shares { instruments, roads, boats, chest }
 }
 
 fn parse_share(word: Str) -> Share {

@@ -2,7 +2,9 @@ test parse {
   ""                     => :next
   " \t"                  => :next
   "n"                    => :next
-  "spend 2 0 1"          => :spend(Shares { instruments: 2, roads: 0, boats: 1 })
+  "spend 2 0 1"          => :spend(Shares { instruments: 2, roads: 0, boats: 1, chest: 0 })
+  "spend 1 2 3 4"        => :spend(Shares { instruments: 1, roads: 2, boats: 3, chest: 4 })
+  "s 0 0 0 1000000"      => :spend(Shares { instruments: 0, roads: 0, boats: 0, chest: 1000000 })
   "Evacuate Ashgrove, c" => :warn(:evacuate, [:ashgrove, :cinderfold])
   "w e eel"              => :warn(:watch, [:eelhaven])
   "c a"                  => :warn(:calm, [:ashgrove])
@@ -17,9 +19,10 @@ test "a mistake is named" {
   expect parse(each("dance", "q", "res", "nextt", "é", ",", " , ,")) fails :unknown_command
   expect parse(each("next week", "quit now")) fails :extra_words
   expect parse(
-    each("spend", "spend 1 2", "spend 1 2 3 4", "spend 1 -2 3", "spend 1.5 1 1")
+    each("spend", "spend 1 2", "spend 1 2 3 4 5", "spend 1 -2 3", "spend 1 2 3 x", "spend 1.5 1 1")
   ) fails :bad_shares
   expect parse(each("spend 1000001 1 1", "spend 1 1 99999999999999999999")) fails :huge_share
-  expect parse("spend 0 0 0") fails :no_shares
+  expect parse("spend 1 1 1 1000001") fails :huge_share
+  expect parse(each("spend 0 0 0", "spend 0 0 0 0")) fails :no_shares
   expect parse(each("evacuate", "evacuate a pompeii", "evacuate al")) fails :bad_villages
 }

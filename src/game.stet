@@ -3,7 +3,7 @@ part two_mountains
 
 import random
 import ./boats
-import ./budget { Crowns, Shares }
+import ./budget { Crowns, Shares, Spending }
 import ./chronicle { Bulletin, Entry, Opinion, Outcome, Response, WeekRecord }
 import ./families
 import ./household { Household, Warning }
@@ -29,6 +29,7 @@ pub type Game {
   pub readonly date: Date,
   pub readonly island: Island,
   pub readonly worth: Crowns,
+  pub readonly chest: Size,
   pub readonly shares: Shares,
   warnings: Warnings,
   pub readonly chronicle: List<Entry>,
@@ -44,6 +45,9 @@ pub type Game {
   // Only a council changes what the works are worth, and only the mayor changes the shares.
   claim every method except [advance, hold_council] { @worth == old @worth }
   claim every method except [set_shares] { @shares == old @shares }
+
+  // The chest holds every crown that was put in it.
+  claim @chest == chronicle.saved_in(@chronicle)
 
   // Only a year with a rumble has weeks.
   claim if @date.turn is :week(index) {
@@ -93,6 +97,7 @@ pub fn Game.new(seed: u64) -> Game {
     date: Date { year: 1, turn: :council },
     island: Island(founders),
     worth: Crowns { instruments: 200, roads: 200, boats: 200 },
+    chest: 0,
     shares: Shares { instruments: 1, roads: 1, boats: 1 },
     warnings: all_calm(),
     chronicle: [Entry { year: 1, event: :founded(founders) }],
@@ -115,7 +120,7 @@ pub fn Game.set_warning(edit self, village: Village, warning: Warning) {
 }
 
 // What this year's council will spend, if the shares stay as they are.
-pub fn Game.spending(self) -> Crowns { @shares.divide(@island.taxes(@date.year)) }
+pub fn Game.spending(self) -> Spending { @shares.divide(@island.taxes(@date.year)) }
 
 fn Game.rumble(self) -> read Rumble {
   @volcano.years[@date.year - 1].rumble else panic("only a year with a rumble has weeks")
@@ -165,11 +170,11 @@ pub fn Game.advance(edit self) {
       old @warnings
     }
 
-  // The council puts the taxes into the works, in the mayor's shares, and no crown goes missing.
+  // The taxes go to the works and the chest, in the mayor's shares, and no crown goes missing.
   claim if (old @date).turn is :council {
     taxes = (old @island).taxes((old @date).year)
     @worth == (old @worth).renewed((old @shares).divide(taxes))
-      and crowns_added(old @worth, @worth) == taxes
+      and crowns_added(old @worth, @worth) + @chest - old @chest == taxes
   } else {
     @worth == old @worth
   }
@@ -290,6 +295,7 @@ fn Game.hold_council(edit self) {
 
   spent = @spending()
   @worth = @worth.renewed(spent)
+  @chest += spent.chest
   @chronicle.push(Entry { year: @date.year, event: :spent(spent) })
   if @volcano.years[@date.year - 1].rumble is none {
     @chronicle.push(Entry { year: @date.year, event: :slept })

@@ -169,12 +169,17 @@ fn expect_opinions(opinions: [chronicle.Opinion], homes: [Home]) {
 // The shares and the warnings are used in turn, again and again.
 fn play_both(seed: u64, budgets: [Shares], orders: [[Warning; 5]]) {
   var game = Game(seed), homes = families.founders(seed).map(family => Home { family }), weeks = 0
+  var chest = 0
   for at, mountain in Volcano(seed).years {
     year = at + 1
     expect_same_people(game, homes)
-    game.set_shares(budgets[at % budgets.size])
-    spent = game.spending()
-    expect spent.instruments + spent.roads + spent.boats == taxes(homes, year)
+    shares = budgets[at % budgets.size]
+    game.set_shares(shares)
+    (spent, due) = (game.spending(), taxes(homes, year))
+    works_share = shares.instruments + shares.roads + shares.boats
+    for_works = due * works_share / (works_share + shares.chest)
+    expect spent.instruments + spent.roads + spent.boats == for_works
+    chest += due - for_works
     game.advance()
     if mountain.rumble is some(rumble) {
       for week in rumble.weeks {
@@ -205,6 +210,7 @@ fn play_both(seed: u64, budgets: [Shares], orders: [[Warning; 5]]) {
       expect_opinions(outcome.opinions, homes)
     }
 
+    expect game.chest == chest
     if year < 15 {
       homes.append(families.settlers(seed, year + 1).map(family => Home { family }))
     }

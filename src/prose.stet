@@ -28,6 +28,7 @@ pub fn listed(items: [Text]) -> Text {
 }
 
 pub fn people(count: Int) -> Text { count.with_noun("person", "people") }
+pub fn crowns(count: Int) -> Text { count.with_noun("crown") }
 
 test listed {
   ["a"]           => "a"

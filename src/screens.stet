@@ -3,7 +3,7 @@ import ./boats
 import ./chronicle { Bulletin }
 import ./game { Game }
 import ./instruments { Margins, Reading }
-import ./prose { columns, heading, paragraph }
+import ./prose { columns, crowns, heading, paragraph }
 import ./villages { Village, compass_point }
 import ./volcano { Shaking, climb_per_gas, stall_gas, term_years }
 
@@ -21,7 +21,7 @@ pub fn current(game: Game) -> Text {
 // The next thing to type. It's a whole line, like everything else that's printed.
 pub fn prompt(game: Game) -> Text {
   if game.date.turn is :council {
-    "> spend INSTRUMENTS ROADS BOATS, or Enter to approve this budget\n"
+    "> spend INSTRUMENTS ROADS BOATS [CHEST], or Enter to approve this budget\n"
   } else {
     "> calm, watch or evacuate VILLAGES, or Enter to let the week pass\n"
   }
@@ -52,6 +52,12 @@ pub fn budget(game: Game) -> Text {
       "{game.shares.boats}",
       "{spent.boats}",
       "{fleet.size.with_noun("boat", "boats")}, to carry {boats.seats(fleet)} a week",
+    ],
+    [
+      "chest",
+      "{game.shares.chest}",
+      "{spent.chest}",
+      "{crowns(game.chest + spent.chest)} saved for relief",
     ],
   ]
 
@@ -127,6 +133,7 @@ pub fn warnings(game: Game) -> Text {
 
 pub const help = """
     spend 2 1 1        share the taxes among instruments, roads and boats
+    spend 2 1 1 1      the same, with a fourth share for the relief chest
     watch VILLAGES     tell them to pack, so that they'll obey an order sooner
     evacuate VILLAGES  order them off the island
     calm VILLAGES      lift their warning

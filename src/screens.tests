@@ -71,7 +71,7 @@ test "the council gets what its budget promised" (
     margins = instruments.margins(approved.worth.instruments)
     roads = Village.all.map(village => village.road_capacity(approved.worth.roads))
     fleet = boats.fleet(approved.worth.boats)
-    taxes = spent.instruments + spent.roads + spent.boats
+    taxes = spent.instruments + spent.roads + spent.boats + spent.chest
     residents = game.island.households.filter(it => it.is_resident()).sum(it => it.family.members)
     expect rows_of(budget(game)) == [
       "{residents} islanders have paid {taxes} crowns in taxes.",
@@ -81,6 +81,7 @@ test "the council gets what its budget promised" (
         + "gas to ±{margins.gas}, bulge to ±{margins.bearing}°",
       "roads {shares.roads} {spent.roads} room for {roads.sum()} a week, {roads[0]} of them from Ashgrove",
       "boats {shares.boats} {spent.boats} {fleet.size.with_noun("boat", "boats")}, to carry {boats.seats(fleet)} a week",
+      "chest {shares.chest} {spent.chest} {crowns(approved.chest)} saved for relief",
     ]
   })
 }

@@ -9,6 +9,7 @@ fn is_same_term(one: Game, other: Game) -> Bool {
     and one.date == other.date
     and one.island == other.island
     and one.worth == other.worth
+    and one.chest == other.chest
     and one.shares == other.shares
     and one.warnings == other.warnings
 }
