@@ -7,6 +7,7 @@ pub type Command =
   | next
   | spend(Shares)
   | warn(Warning, List<Village>)
+  | pledge(is_offered: Bool, List<Village>)
   | look
   | visit(List<Village>)
   | census
@@ -31,6 +32,8 @@ type Verb =
   | calm
   | watch
   | evacuate
+  | pledge
+  | unpledge
   | look
   | visit
   | census
@@ -55,6 +58,8 @@ pub fn parse(line: Str) -> Command {
     :calm => :warn(:calm, parse_villages(rest))
     :watch => :warn(:watch, parse_villages(rest))
     :evacuate => :warn(:evacuate, parse_villages(rest))
+    :pledge => :pledge(true, parse_villages(rest))
+    :unpledge => :pledge(false, parse_villages(rest))
     :look => alone(:look, rest)
     :visit => :visit(parse_villages(rest))
     :census => alone(:census, rest)

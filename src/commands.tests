@@ -9,6 +9,8 @@ test parse {
   "w e eel"              => :warn(:watch, [:eelhaven])
   "c a"                  => :warn(:calm, [:ashgrove])
   "calm all"             => :warn(:calm, [:ashgrove, :bellwater, :cinderfold, :dunmere, :eelhaven])
+  "p c, Dun c"           => :pledge(true, [:cinderfold, :dunmere])
+  "u a"                  => :pledge(false, [:ashgrove])
   "v d"                  => :visit([:dunmere])
   "ce"                   => :census
   "ch"                   => :chronicle
@@ -25,4 +27,5 @@ test "a mistake is named" {
   expect parse("spend 1 1 1 1000001") fails :huge_share
   expect parse(each("spend 0 0 0", "spend 0 0 0 0")) fails :no_shares
   expect parse(each("evacuate", "evacuate a pompeii", "evacuate al")) fails :bad_villages
+  expect parse(each("pledge", "pledge d x", "unpledge")) fails :bad_villages
 }

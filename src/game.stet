@@ -20,8 +20,9 @@ pub type Turn = council | week(Size) | over
 pub type YearNumber = Int where 1 <= it <= term_years
 pub data Date { year: YearNumber, turn: Turn }
 
-// A warning for each village, in the order of `Village.all`.
+// Each village's warning, and whether it has a pledge, in the order of `Village.all`.
 type Warnings = List<Warning> where it.size == Village.all.size
+type Pledges = List<Bool> where it.size == Village.all.size
 
 pub type Game {
   pub readonly seed: u64,
@@ -32,6 +33,7 @@ pub type Game {
   pub readonly chest: Size,
   pub readonly shares: Shares,
   warnings: Warnings,
+  pledges: Pledges,
   pub readonly chronicle: List<Entry>,
 }
   // Nothing that the mayor does changes the volcano.
@@ -100,14 +102,17 @@ pub fn Game.new(seed: u64) -> Game {
     chest: 0,
     shares: Shares { instruments: 1, roads: 1, boats: 1 },
     warnings: all_calm(),
+    pledges: no_pledges(),
     chronicle: [Entry { year: 1, event: :founded(founders) }],
   }
 }
 
 fn all_calm() -> Warnings { List.filled(Village.all.size, Warning.calm) }
+fn no_pledges() -> Pledges { List.filled(Village.all.size, false) }
 
 pub fn Game.is_over(self) -> Bool { @date.turn is :over }
 pub fn Game.warning(self, village: Village) -> Warning { @warnings[Int(village)] }
+pub fn Game.is_pledged(self, village: Village) -> Bool { @pledges[Int(village)] }
 pub fn Game.set_shares(edit self, shares: Shares) { @shares = shares }
 
 pub fn Game.set_warning(edit self, village: Village, warning: Warning) {
@@ -117,6 +122,15 @@ pub fn Game.set_warning(edit self, village: Village, warning: Warning) {
   }
 
   @warnings[Int(village)] = warning
+}
+
+pub fn Game.set_pledge(edit self, village: Village, is_pledged: Bool) {
+  require @date.turn is :week(_)
+  claim every other: Village {
+    @is_pledged(other) == if other == village { is_pledged } else { (old self).is_pledged(other) }
+  }
+
+  @pledges[Int(village)] = is_pledged
 }
 
 // What this year's council will spend, if the shares stay as they are.
@@ -162,13 +176,12 @@ pub fn Game.advance(edit self) {
   // The volcano alone decides when a rumble starts and how long it lasts.
   claim is_next_date(@volcano, old @date, @date)
 
-  // Warnings stand from week to week, and are lifted when a rumble ends.
-  claim @warnings
-    == if (old @date).turn is :week(_) and @date.turn is not :week(_) {
-      all_calm()
-    } else {
-      old @warnings
-    }
+  // Warnings and pledges stand from week to week, and are lifted when a rumble ends.
+  claim if (old @date).turn is :week(_) and @date.turn is not :week(_) {
+    @warnings == all_calm() and @pledges == no_pledges()
+  } else {
+    @warnings == old @warnings and @pledges == old @pledges
+  }
 
   // The taxes go to the works and the chest, in the mayor's shares, and no crown goes missing.
   claim if (old @date).turn is :council {
@@ -310,10 +323,11 @@ fn Game.pass_week(edit self, index: Size) {
   claim @chronicle.get((old @chronicle).size) is some(entry) and is_true_record(old self, entry)
   claim is_week_lived(old self, index, @island)
 
-  // Each village hears its own warning, and feels the shaking that the mayor was shown.
-  claim before Island.warn(_, village, warning, felt) {
+  // Each village hears its own warning and pledge, and feels the shaking that the mayor was shown.
+  claim before Island.warn(_, village, warning, felt, is_pledged) {
     rumble = (old self).rumble()
     warning == (old self).warning(village)
+      and is_pledged == (old self).is_pledged(village)
       and felt.season == rumble.season
       and felt.shaking == rumble.weeks[index].shaking
       and felt.roads_worth == (old @worth).roads
@@ -322,7 +336,7 @@ fn Game.pass_week(edit self, index: Size) {
   claim before Island.cross(_, fleet, _, _) { fleet == boats.fleet((old @worth).boats) }
 
   // The boats wait for this week's arrivals at the quay.
-  claim before Island.warn(_, _, _, _) { Island.sail never called }
+  claim before Island.warn(_, _, _, _, _) { Island.sail never called }
 
   shown = bulletin(@rumble(), index, @worth.instruments)
   conditions = Conditions {
@@ -331,7 +345,7 @@ fn Game.pass_week(edit self, index: Size) {
     roads_worth: @worth.roads,
   }
 
-  responses = warn_villages(edit @island, @warnings, conditions)
+  responses = warn_villages(edit @island, @warnings, @pledges, conditions)
   crossings = @island.sail(boats.fleet(@worth.boats))
   left_on_quay = @island.census().quay
   @chronicle.push(Entry {
@@ -355,6 +369,7 @@ fn Game.pass_week(edit self, index: Size) {
 fn warn_villages(
   edit people: Island,
   warnings: Warnings,
+  pledges: Pledges,
   conditions: Conditions,
 ) -> List<Response> {
   claim has_each_warning(result, warnings)
@@ -376,7 +391,8 @@ fn warn_villages(
     }
 
     warning = warnings[Int(village)]
-    departure = people.warn(village, warning, conditions)
+    is_pledged = pledges[Int(village)]
+    departure = people.warn(village, warning, conditions, is_pledged)
     still_home = people.census_of(village).home
     responses.push(Response { village, warning, departure, still_home })
   }
@@ -433,6 +449,7 @@ fn Game.end_rumble(edit self) {
   })
 
   @warnings = all_calm()
+  @pledges = no_pledges()
 }
 
 fn opinion_in(island: Island, village: Village) -> Opinion? {

@@ -8,13 +8,22 @@ pub const first_trust = 70
 // The worst hardship of one year, which leaves a household nothing to pay taxes with.
 pub const ruin = 20
 
+// How much a pledge adds to the urge to leave, in a household that believes it.
+const pledge_urge = 15
+
 pub type Warning = calm | watch | evacuate
 pub type Place = home | quay | mainland | emigrated | dead
 pub type Hardship = Int where 0 <= it <= ruin
 pub type Members = Int where 1 <= it <= 7
 
 // What a household can see from its own door in one week of a rumble.
-pub data Outlook { warning: Warning, shaking: Shaking, neighbors_gone: Percent, is_harvest: Bool }
+pub data Outlook {
+  warning: Warning,
+  shaking: Shaking,
+  neighbors_gone: Percent,
+  is_harvest: Bool,
+  is_pledged: Bool,
+}
 
 // What a household has been through since the current rumble began.
 pub data Alarm {
@@ -95,12 +104,16 @@ fn Household.weight_of(self, warning: Warning) -> Int {
   }
 }
 
+fn Household.counts_on_relief(self, outlook: Outlook) -> Bool { outlook.is_pledged }
+
 fn Household.urge_to_leave(self, outlook: Outlook) -> Int {
-  @weight_of(outlook.warning) + fear(outlook.shaking) + outlook.neighbors_gone / 4
+  lure = if @counts_on_relief(outlook) { pledge_urge } else { 0 }
+  @weight_of(outlook.warning) + fear(outlook.shaking) + outlook.neighbors_gone / 4 + lure
 }
 
 pub fn Household.wants_to_leave(self, outlook: Outlook) -> Bool {
-  @urge_to_leave(outlook) > @family.roots + if outlook.is_harvest { @family.stake } else { 0 }
+  is_held_back = outlook.is_harvest and not @counts_on_relief(outlook)
+  @urge_to_leave(outlook) > @family.roots + if is_held_back { @family.stake } else { 0 }
 }
 
 // Lives through one week at home, and sets out for the quay if it wants to and the road has room.

@@ -1,4 +1,11 @@
-const quiet_week = Outlook { warning: :calm, shaking: :faint, neighbors_gone: 0, is_harvest: false }
+const quiet_week = Outlook {
+  warning: :calm,
+  shaking: :faint,
+  neighbors_gone: 0,
+  is_harvest: false,
+  is_pledged: false,
+}
+
 const order = Outlook { ..quiet_week, warning: :evacuate }
 
 fn household(roots: Percent) -> Household {
@@ -23,6 +30,17 @@ test "an order moves most at once, the deep-rooted later, and nobody leaves for 
 
 test "the harvest holds a household back" {
   expect week_of_leaving(household(65), Outlook { ..order, is_harvest: true }) == 3
+}
+
+const pledge = Outlook { ..quiet_week, is_pledged: true }
+const pledged_order = Outlook { ..order, is_pledged: true }
+
+test "a pledge adds 15 to the urge to leave, and frees a household from its harvest" {
+  is_harvest = each(false, true)
+  expect household(14).wants_to_leave(Outlook { ..pledge, is_harvest })
+  expect not household(15).wants_to_leave(Outlook { ..pledge, is_harvest })
+  expect household(84).wants_to_leave(Outlook { ..pledged_order, is_harvest })
+  expect not household(85).wants_to_leave(Outlook { ..pledged_order, is_harvest })
 }
 
 test "neighbors and shaking move a household that the mayor hasn't warned" {

@@ -165,16 +165,19 @@ pub fn Island.warn(
   village: Village,
   warning: Warning,
   conditions: Conditions,
+  is_pledged: Bool = false,
 ) -> Departure {
   claim result.left <= village.road_capacity(conditions.roads_worth)
   claim people_in(@households, :quay) == people_in(old @households, :quay) + result.left
 
-  // Those who go are moved by the warning, the shaking and their own village's neighbors alone.
+  // Those who go are moved only by the shaking and their own village's warning, pledge and
+  // neighbors.
   spec seen = Outlook {
     warning,
     shaking: conditions.shaking,
     neighbors_gone: percent_gone((old self).census_of(village)),
     is_harvest: conditions.season == village.harvest,
+    is_pledged,
   }
 
   claim every i, before in old @households {
@@ -204,6 +207,7 @@ pub fn Island.warn(
     shaking: conditions.shaking,
     neighbors_gone: percent_gone(@census_of(village)),
     is_harvest: conditions.season == village.harvest,
+    is_pledged,
   }
 
   capacity = village.road_capacity(conditions.roads_worth)

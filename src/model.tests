@@ -23,10 +23,18 @@ data Home {
 
 fn Home.is_resident(self) -> Bool { @place != :dead and @place != :emigrated }
 
-fn Home.is_moved_by(self, warning: Warning, shaking: Shaking, gone: Int, is_harvest: Bool) -> Bool {
+fn Home.is_moved_by(
+  self,
+  warning: Warning,
+  shaking: Shaking,
+  gone: Int,
+  is_harvest: Bool,
+  is_pledged: Bool,
+) -> Bool {
   packing = @heard.size - 1 - (@heard.find_last_where(it => it == :calm) else -1)
   weight = [0, @trust / 4, @trust * (6 + min(packing, 3)) / 6][Int(warning)]
   fear = [0, 10, 25][Int(shaking)]
+  if is_pledged { return weight + fear + gone / 4 + 15 > @family.roots }
   weight + fear + gone / 4 > @family.roots + if is_harvest { @family.stake } else { 0 }
 }
 
@@ -78,6 +86,7 @@ fn take_the_road(
   warning: Warning,
   shaking: Shaking,
   is_harvest: Bool,
+  is_pledged: Bool,
   road: Int,
 ) {
   neighbors = homes.filter(it => it.family.village == village and it.is_resident())
@@ -86,7 +95,7 @@ fn take_the_road(
   var room = road
   for edit home in homes {
     if home.family.village != village or home.place != :home { continue }
-    is_moved = home.is_moved_by(warning, shaking, gone, is_harvest)
+    is_moved = home.is_moved_by(warning, shaking, gone, is_harvest, is_pledged)
     home.heard.push(warning)
     if is_moved and home.family.members > room {
       home.weeks_queued += 1
@@ -166,8 +175,8 @@ fn expect_opinions(opinions: [chronicle.Opinion], homes: [Home]) {
   }
 }
 
-// The shares and the warnings are used in turn, again and again.
-fn play_both(seed: u64, budgets: [Shares], orders: [[Warning; 5]]) {
+// The shares, the warnings and the pledges are used in turn, again and again.
+fn play_both(seed: u64, budgets: [Shares], orders: [[Warning; 5]], pledges: [[Bool; 5]]) {
   var game = Game(seed), homes = families.founders(seed).map(family => Home { family }), weeks = 0
   var chest = 0
   for at, mountain in Volcano(seed).years {
@@ -187,6 +196,8 @@ fn play_both(seed: u64, budgets: [Shares], orders: [[Warning; 5]]) {
         for village in Village.all {
           warning = orders[weeks % orders.size][Int(village)]
           game.set_warning(village, warning)
+          is_pledged = pledges[weeks % pledges.size][Int(village)]
+          game.set_pledge(village, is_pledged)
           road = village.road_capacity(game.worth.roads)
           take_the_road(
             edit homes,
@@ -194,6 +205,7 @@ fn play_both(seed: u64, budgets: [Shares], orders: [[Warning; 5]]) {
             warning,
             week.shaking,
             village.harvest == rumble.season,
+            is_pledged,
             road,
           )
         }
@@ -222,9 +234,14 @@ fn play_both(seed: u64, budgets: [Shares], orders: [[Warning; 5]]) {
 
 type Budgets = List<Shares> where it.size > 0
 type Orders = List<[Warning; 5]> where it.size > 0
+type Pledges = List<[Bool; 5]> where it.size > 0
 
 test "a term agrees with the plain model" (seed: u64, budgets: Budgets, orders: Orders) {
-  play_both(seed, budgets, orders)
+  play_both(seed, budgets, orders, [[false; 5]])
+}
+
+test "so does a term with pledges" (seed: u64, budgets: Budgets, orders: Orders, pledges: Pledges) {
+  play_both(seed, budgets, orders, pledges)
 }
 
 test "so do the terms that run trust down to nothing, build it up, or crowd the quay" {
@@ -238,5 +255,11 @@ test "so do the terms that run trust down to nothing, build it up, or crowd the 
     [[:watch; 5], [:watch; 5], [:watch; 5], [:watch; 5], [:evacuate; 5]],
   )
 
-  for seed in 0..8 { play_both(u64(seed), [shares], orders) }
+  for seed in 0..8 { play_both(u64(seed), [shares], orders, [[false; 5]]) }
+}
+
+test "so do the terms in which the chest covers no pledge, some or all" {
+  shares = Shares { instruments: 3, roads: 3, boats: 3, chest: each(0, 1, 30) }
+  warning = each(Warning.all)
+  for seed in 0..4 { play_both(u64(seed), [shares], [[warning; 5]], [[true; 5]]) }
 }

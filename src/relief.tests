@@ -1,6 +1,7 @@
 // The chest and pledges as a player meets them, with the owner's worked cases.
 import ./game { Game }
 import ./session
+import ./villages { Village }
 
 // Types the lines, which semicolons separate. Returns the replies, with each run of spaces and
 // newlines as one space.
@@ -21,4 +22,39 @@ test "the chest fills by its share, never wears, and gets nothing from three sha
   expect record.contains("149 on instruments, 150 on roads and 150 on boats. Put 150 in the relief")
   expect record.contains("206 on instruments, 206 on roads and 206 on boats.")
   expect record.count("in the relief chest") == 2 and game.chest == 302
+}
+
+test "a pledge moves a village at its harvest, where a watch alone doesn't" {
+  var game = Game(10), unpledged = Game(10)
+  expect enter(edit game, "spend 1 1 1 1; next; watch c; p c; next").contains("Cinderfold sends 23")
+  expect enter(edit game, "next").contains("Cinderfold sends 21")
+  expect not enter(edit unpledged, "spend 1 1 1 1; next; watch c; next; next")
+    .contains("Cinderfold sends")
+}
+
+test "a pledge stands through any warning, until it's withdrawn or the rumble ends" {
+  var game = Game(10)
+  _ = enter(edit game, "next; pledge a b d")
+  expect enter(edit game, "unpledge b").contains("pledged to Ashgrove and Dunmere.")
+  expect enter(edit game, "calm all; next").contains("pledged to Ashgrove and Dunmere.")
+  _ = enter(edit game, "next")
+  expect not Village.all.any(village => game.is_pledged(village))
+}
+
+test "a pledge out of turn, or a mistaken one, is refused and changes nothing" {
+  (lead_in, line, refusal) = each(
+    ("look", "pledge d", "the budget comes first"),
+    ("look", "unpledge d", "the budget comes first"),
+    ("look", "spend 0 0 0 0", "at least one share"),
+    ("look", "spend 1 1 1 1000001", "a million or less"),
+    ("look", "spend 1 1 1 1 1", "Give three shares"),
+    ("next", "pledge", "Name some villages"),
+    ("next", "pledge d x", "Name some villages"),
+  )
+
+  var game = Game(7)
+  _ = enter(edit game, lead_in)
+  before = copy game
+  expect enter(edit game, line).contains(refusal)
+  expect game == before
 }

@@ -3,7 +3,7 @@ import ./boats
 import ./chronicle { Bulletin }
 import ./game { Game }
 import ./instruments { Margins, Reading }
-import ./prose { columns, crowns, heading, paragraph }
+import ./prose { columns, crowns, heading, listed, paragraph }
 import ./villages { Village, compass_point }
 import ./volcano { Shaking, climb_per_gas, stall_gas, term_years }
 
@@ -16,6 +16,8 @@ pub fn current(game: Game) -> Text {
     + paragraph(keepers_remark(latest.reading))
     + "\n"
     + villages_table(game, latest)
+    + "\n"
+    + pledges(game)
 }
 
 // The next thing to type. It's a whole line, like everything else that's printed.
@@ -23,7 +25,7 @@ pub fn prompt(game: Game) -> Text {
   if game.date.turn is :council {
     "> spend INSTRUMENTS ROADS BOATS [CHEST], or Enter to approve this budget\n"
   } else {
-    "> calm, watch or evacuate VILLAGES, or Enter to let the week pass\n"
+    "> calm, watch, evacuate, pledge or unpledge VILLAGES, or Enter to end the week\n"
   }
 }
 
@@ -131,13 +133,21 @@ pub fn warnings(game: Game) -> Text {
   paragraph(Village.all.map(village => "{village.title}: {game.warning(village)}.").join(" "))
 }
 
+pub fn pledges(game: Game) -> Text {
+  pledged = Village.all.filter(village => game.is_pledged(village))
+  names = if pledged.is_empty() { "no village" } else { listed(pledged.map(it => "{it.title}")) }
+  paragraph("Relief is pledged to {names}. The chest holds {crowns(game.chest)}.")
+}
+
 pub const help = """
     spend 2 1 1        share the taxes among instruments, roads and boats
     spend 2 1 1 1      the same, with a fourth share for the relief chest
     watch VILLAGES     tell them to pack, so that they'll obey an order sooner
     evacuate VILLAGES  order them off the island
     calm VILLAGES      lift their warning
-    next, or Enter     go ahead with the budget or the warnings as they stand
+    pledge VILLAGES    promise relief from the chest to those who leave
+    unpledge VILLAGES  withdraw the offer, though those who took it are owed
+    next, or Enter     go ahead with the budget, or the warnings and pledges
     look               show this turn again
     visit VILLAGES     hear what their households remember
     census             account for every islander

@@ -10,6 +10,8 @@ import ./verdict
 import ./visits
 import ./villages { Village }
 
+const not_in_a_rumble = "The mountain is quiet, and the budget comes first.\n"
+
 pub fn opening(game: Game) -> Text {
   handbook.welcome(game.seed) + screens.current(game) + screens.prompt(game)
 }
@@ -56,7 +58,7 @@ fn obey(edit game: Game, command: Command) -> Text {
   spec is_council = (old game).date.turn is :council
   claim match command {
     :spend(shares) => if is_council { game.shares == shares } else { game == old game }
-    :warn(_, _) => not is_council or game == old game
+    :warn(_, _) | :pledge(_, _) => not is_council or game == old game
     :look | :visit(_) | :census | :chronicle | :guide | :help => game == old game
     :next | :resign => true
   }
@@ -68,6 +70,18 @@ fn obey(edit game: Game, command: Command) -> Text {
         == if named.has(village) { warning } else { (old game).warning(village) }
     }
   }
+
+  // So does a pledge or its withdrawal, which leaves the warnings alone.
+  claim if command is :pledge(is_offered, named) and not is_council {
+    every village: Village {
+      game.warning(village) == (old game).warning(village)
+        and game.is_pledged(village)
+          == if named.has(village) { is_offered } else { (old game).is_pledged(village) }
+    }
+  }
+
+  claim command is :next | :pledge(_, _)
+    or every village: Village { game.is_pledged(village) == (old game).is_pledged(village) }
 
   match command {
     :next => {
@@ -82,12 +96,14 @@ fn obey(edit game: Game, command: Command) -> Text {
       screens.budget(game)
     }
     :warn(warning, villages) => {
-      if game.date.turn is :council {
-        return "The mountain is quiet, and the budget comes first.\n"
-      }
-
+      if game.date.turn is :council { return not_in_a_rumble }
       for village in villages { game.set_warning(village, warning) }
       screens.warnings(game)
+    }
+    :pledge(is_offered, villages) => {
+      if game.date.turn is :council { return not_in_a_rumble }
+      for village in villages { game.set_pledge(village, is_offered) }
+      screens.pledges(game)
     }
     :look => screens.current(game)
     :visit(villages) => villages.map(village => visits.visit(game.island, village)).join("")

@@ -8,6 +8,9 @@ type Typed =
   | spend(Shares)
   | warn(Warning, Village)
   | warn_all(Warning)
+  | pledge(Village)
+  | pledge_all
+  | unpledge(Village)
   | ask(Question)
   | junk(Text)
 
@@ -16,9 +19,12 @@ type Question = look | visit | census | chronicle | guide | help
 fn lines_of(typed: Typed) -> List<Text> {
   match typed {
     :enter(times) => List.filled(1 + times % 12, "")
-    :spend(shares) => ["spend {shares.instruments} {shares.roads} {shares.boats}"]
+    :spend(shares) => ["spend {shares.instruments} {shares.roads} {shares.boats} {shares.chest}"]
     :warn(warning, village) => ["{warning} {village}"]
     :warn_all(warning) => ["{warning} all"]
+    :pledge(village) => ["pledge {village}"]
+    :pledge_all => ["pledge all"]
+    :unpledge(village) => ["unpledge {village}"]
     :ask(:visit) => ["visit all"]
     :ask(question) => ["{question}"]
     :junk(text) => [text]

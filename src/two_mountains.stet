@@ -12,6 +12,7 @@ fn is_same_term(one: Game, other: Game) -> Bool {
     and one.chest == other.chest
     and one.shares == other.shares
     and one.warnings == other.warnings
+    and one.pledges == other.pledges
 }
 
 // Whether both rumbles give the islanders the same week to live through. Their magma, their later
