@@ -1,6 +1,6 @@
 // Writes out the chronicle: what the island did and lost, year by year.
 import ./budget { Spending }
-import ./chronicle { Entry, Outcome, WeekRecord }
+import ./chronicle { Entry, Outcome, Response, WeekRecord }
 import ./household { Warning }
 import ./island { Island }
 import ./news
@@ -34,7 +34,7 @@ fn write_spending(spent: Spending) -> Text {
     + "{spent.boats} on boats.\n{saved}"
 }
 
-// A week in which nobody was warned and nobody moved isn't worth the ink.
+// A week in which nothing was said and nobody moved isn't worth the ink.
 fn write_week(week: WeekRecord) -> Text {
   start = if week.bulletin.week == 1 {
     "  The mountain rumbled in {week.bulletin.season}.\n"
@@ -47,21 +47,31 @@ fn write_week(week: WeekRecord) -> Text {
     .map(response => "{response.departure.left} left {response.village.title}")
   sailed = news.passengers(week.crossings)
   moves = if sailed > 0 { departures + ["{sailed} sailed"] } else { departures }
-  if moves.is_empty() and week.responses.all(response => response.warning is :calm) { return start }
+  was_silent = week.responses.all(response => response.is_unbidden())
+  if moves.is_empty() and was_silent { return start }
   moved = if moves.is_empty() { "Nobody left" } else { moves.join(", ") }
-  start + item("Week {week.bulletin.week} ({orders(week)}): {moved}.")
+  pledged = pledges(week).map(words => ", {words}") else ""
+  start + item("Week {week.bulletin.week} ({orders(week)}{pledged}): {moved}.")
 }
 
 // The week's warnings, with villages by their initials, as in "evacuate AC, watch B".
 pub fn orders(week: WeekRecord) -> Text {
   given = [Warning.evacuate, Warning.watch].filter_map(warning => {
-    warned = week.responses.filter(response => response.warning == warning)
-    initials = warned.map(response => "{response.village.title.first_bytes(1)}").join("")
-    if warned.is_empty() { return none }
-    some("{warning} {if warned.size == Village.all.size { "all" } else { initials }}")
+    addressed(warning.name, week.responses.filter(response => response.warning == warning))
   })
 
   if given.is_empty() { "calm" } else { given.join(", ") }
+}
+
+// The week's pledges, as in "pledge AC", if it had any.
+pub fn pledges(week: WeekRecord) -> Text? {
+  addressed("pledge", week.responses.filter(response => response.is_pledged))
+}
+
+fn addressed(word: Str, told: [Response]) -> Text? {
+  if told.is_empty() { return none }
+  initials = told.map(response => "{response.village.title.first_bytes(1)}").join("")
+  "{word} {if told.size == Village.all.size { "all" } else { initials }}"
 }
 
 fn write_outcome(outcome: Outcome) -> Text {

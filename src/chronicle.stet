@@ -10,7 +10,15 @@ import ./volcano { Eruption, Season, Shaking }
 // What the mayor knows about the mountain in one week of a rumble. Weeks are counted from 1.
 pub data Bulletin { season: Season, week: Int, shaking: Shaking, reading: Reading }
 
-pub data Response { village: Village, warning: Warning, departure: Departure, still_home: Size }
+pub data Response {
+  village: Village,
+  warning: Warning,
+  is_pledged: Bool,
+  departure: Departure,
+  still_home: Size,
+}
+
+pub fn Response.is_unbidden(self) -> Bool { @warning is :calm and not @is_pledged }
 
 pub data WeekRecord {
   bulletin: Bulletin,

@@ -271,7 +271,7 @@ spec fn is_true_record(game: Game, entry: Entry) -> Bool {
     :spent(spent) => game.date.turn is :council and spent == game.spending()
     :rumbled(week) => game.date.turn is :week(index)
       and week.bulletin == bulletin(game.rumble(), index, game.worth.instruments)
-      and has_each_warning(week.responses, game.warnings)
+      and has_each_decision(week.responses, game.warnings, game.pledges)
       and week.left_on_quay
         == island.people_in(game.island.households, :quay)
           + chronicle.departures_in(week.responses)
@@ -280,10 +280,14 @@ spec fn is_true_record(game: Game, entry: Entry) -> Bool {
   }
 }
 
-spec fn has_each_warning(responses: [Response], warnings: [Warning]) -> Bool {
-  responses.size == warnings.size and every at, response in responses {
-    Int(response.village) == at and response.warning == warnings[at]
-  }
+spec fn has_each_decision(responses: [Response], warnings: [Warning], pledges: [Bool]) -> Bool {
+  responses.size == warnings.size
+    and responses.size == pledges.size
+    and every at, response in responses {
+      Int(response.village) == at
+        and response.warning == warnings[at]
+        and response.is_pledged == pledges[at]
+    }
 }
 
 // How much more the works are worth than a year's wear would have left them.
@@ -372,7 +376,7 @@ fn warn_villages(
   pledges: Pledges,
   conditions: Conditions,
 ) -> List<Response> {
-  claim has_each_warning(result, warnings)
+  claim has_each_decision(result, warnings, pledges)
   claim island.people_in(people.households, :quay)
     == island.people_in((old people).households, :quay) + chronicle.departures_in(result)
   claim island.people_in(people.households, :mainland)
@@ -394,7 +398,7 @@ fn warn_villages(
     is_pledged = pledges[Int(village)]
     departure = people.warn(village, warning, conditions, is_pledged)
     still_home = people.census_of(village).home
-    responses.push(Response { village, warning, departure, still_home })
+    responses.push(Response { village, warning, is_pledged, departure, still_home })
   }
 
   responses

@@ -51,7 +51,7 @@ fn tell_response(response: Response) -> Text {
     return "{title} sends {people(left)} to the quay. The road is too full for {stuck} more.\n"
   }
 
-  unbidden = if response.warning is :calm { ", with no word from you" } else { "" }
+  unbidden = if response.is_unbidden() { ", with no word from you" } else { "" }
   if left > 0 {
     return "{title} sends {people(left)} to the quay{unbidden}.\n"
   }

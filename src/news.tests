@@ -9,7 +9,7 @@ fn family(name: Str, village: Village, members: household.Members) -> Family {
 
 fn response(warning: household.Warning, left: Size, stuck: Size, still_home: Size) -> Text {
   departure = Departure { left, stuck }
-  tell_response(Response { village: :dunmere, warning, departure, still_home })
+  tell_response(Response { village: :dunmere, warning, is_pledged: false, departure, still_home })
 }
 
 test response {
@@ -55,7 +55,15 @@ test "a week's news gives each boat's load, and who is left on the quay" {
   departure = Departure { left: 31, stuck: 0 }
   week = WeekRecord {
     bulletin: Bulletin { season: :spring, week: 1, shaking: :faint, reading },
-    responses: [Response { village: :dunmere, warning: :evacuate, departure, still_home: 2 }],
+    responses: [
+      Response {
+        village: :dunmere,
+        warning: :evacuate,
+        is_pledged: false,
+        departure,
+        still_home: 2,
+      },
+    ],
     crossings: some_crossings(),
     left_on_quay: 9,
   }

@@ -58,3 +58,23 @@ test "a pledge out of turn, or a mistaken one, is refused and changes nothing" {
   expect enter(edit game, line).contains(refusal)
   expect game == before
 }
+
+test "the chronicle and the revelation give each week's pledges with its warnings" {
+  var game = Game(10)
+  _ = enter(edit game, "next; evacuate a b c; watch d e; pledge a b d e; next; unpledge all; next")
+  (record, some(truth)) =
+    enter(edit game, "resign").cut_text("really happening") else panic("it's over")
+  expect record.contains("Week 1 (evacuate ABC, watch DE, pledge ABDE):")
+  expect record.contains("Week 2 (evacuate ABC, watch DE):")
+  expect truth.contains(") evacuate ABC, watch DE pledge ABDE 2 ") and truth.count("pledge A") == 1
+}
+
+test "a pledge with no warning is still a word from the mayor, even if it moves nobody" {
+  var game = Game(4)  // A pledge alone needs strong shaking, which comes in the third week here.
+  told = enter(edit game, "next; pledge all; next; next; next")
+  expect told.contains(" sends ") and not told.contains("no word from you")
+
+  game = Game(10)
+  expect enter(edit game, "next; pledge all; next; chronicle")
+    .contains("Week 1 (calm, pledge all): Nobody left.")
+}

@@ -32,6 +32,11 @@ fn write_year(number: Int, year: Year, decided: [WeekRecord]) -> Text {
   var rows: List<List<Text>> = [["Wk", "Depth", "Gas", "Swelling", "Bulge", "You said"]]
   for index, week in rumble.weeks {
     rows.push(week_row(index + 1, week.magma, decided.get(index)))
+
+    // The warnings alone can fill the line, so the pledges go below them.
+    if decided.get(index) is some(record) and annals.pledges(record) is some(pledged) {
+      rows.push(["", "", "", "", "", pledged])
+    }
   }
 
   "{council}.\n" + columns(rows, "rllll") + item(write_ending(rumble))
