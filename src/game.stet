@@ -140,6 +140,18 @@ fn Game.rumble(self) -> read Rumble {
   @volcano.years[@date.year - 1].rumble else panic("only a year with a rumble has weeks")
 }
 
+// What would be owed in all, if everyone who's at home under a pledge set out.
+pub fn Game.owed_if_all_left(self) -> Size {
+  require @date.turn is :week(_)
+
+  season = @rumble().season
+  @island.owed() + @island.households.sum(household => {
+    village = household.family.village
+    if household.place is not :home or not @is_pledged(village) { return 0 }
+    household.family.relief_for_leaving(village.harvest == season)
+  })
+}
+
 // The bulletins of this year's rumble so far, with the current week's last.
 pub fn Game.bulletins(self) -> List<Bulletin> {
   // Each reading is a measurement of that week's magma, with the instruments that were paid for.

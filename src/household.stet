@@ -25,6 +25,9 @@ pub data Outlook {
   is_pledged: Bool,
 }
 
+// Relief is due to a household that sets out under a pledge, and is unpaid until the chest pays it.
+pub type Relief = not_due | unpaid | paid
+
 // What a household has been through since the current rumble began.
 pub data Alarm {
   highest: Warning = :calm,
@@ -33,11 +36,16 @@ pub data Alarm {
   is_stuck: Bool = false,    // It tried to leave this week, and the road was full.
   has_queued: Bool = false,  // It was stuck in any week of this rumble.
   has_left_harvest: Bool = false,
+  relief: Relief = :not_due,
 }
 
 // The things about a household that never change. `roots` is how hard it is to move, and `stake`
 // is how much harder at harvest time.
 pub data Family { name: Text, village: Village, members: Members, roots: Percent, stake: Percent }
+
+pub fn Family.relief_for_leaving(self, is_harvest: Bool) -> Size {
+  @members * if is_harvest { 2 } else { 1 }
+}
 
 // What a household can see for itself once a rumble is over. The quay may be struck by a wave.
 pub data Aftermath { has_erupted: Bool, is_village_struck: Bool, is_quay_struck: Bool }
@@ -89,6 +97,12 @@ pub fn Household.new(family: Family, place: Place) -> Household { Household { fa
 // Whether it still belongs to the island, even if it's sheltering on the mainland.
 pub fn Household.is_resident(self) -> Bool { @place is :home | :quay | :mainland }
 
+// A debt to the dead lapses.
+pub fn Household.owed(self) -> Size {
+  if @alarm.relief is not :unpaid or not @is_resident() { return 0 }
+  @family.relief_for_leaving(@alarm.has_left_harvest)
+}
+
 table fear(shaking: Shaking) -> Int {
   :faint   => 0
   :strong  => 10
@@ -132,6 +146,14 @@ pub fn Household.face_week(edit self, outlook: Outlook, road_room: Size) {
   claim (@alarm.highest is :evacuate)
     == (outlook.warning is :evacuate or (old @alarm).highest is :evacuate)
 
+  // Only setting out under a pledge earns relief, which is a crown a head, or two at harvest.
+  claim @owed()
+    == if @place is :quay and outlook.is_pledged {
+      if outlook.is_harvest { 2 * @family.members } else { @family.members }
+    } else {
+      0
+    }
+
   wants_to_leave = @wants_to_leave(outlook)
   is_leaving = wants_to_leave and @family.members <= road_room
   is_stuck = wants_to_leave and not is_leaving
@@ -147,6 +169,7 @@ pub fn Household.face_week(edit self, outlook: Outlook, road_room: Size) {
     is_stuck,
     has_queued: @alarm.has_queued or is_stuck,
     has_left_harvest: is_leaving and outlook.is_harvest,
+    relief: if is_leaving and outlook.is_pledged { :unpaid } else { :not_due },
   }
 }
 

@@ -309,6 +309,8 @@ pub fn Island.suffer(edit self, eruption: Eruption, edit luck: random.Rng) -> Li
   losses
 }
 
+pub fn Island.owed(self) -> Size { @households.sum(household => household.owed()) }
+
 // Has each resident judge the mayor on the rumble that has just ended.
 pub fn Island.look_back(edit self, year: Int, eruption: Eruption?) {
   claim every i, before in old @households {

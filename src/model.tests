@@ -19,6 +19,7 @@ data Home {
   heard: List<Warning> = [],           // in each week of this rumble that it began at home
   weeks_queued: Int = 0,
   has_left_harvest: Bool = false,
+  owed: Int = 0,
 }
 
 fn Home.is_resident(self) -> Bool { @place != :dead and @place != :emigrated }
@@ -103,6 +104,9 @@ fn take_the_road(
       room -= home.family.members
       home.place = :quay
       home.has_left_harvest = is_harvest
+      if is_pledged {
+        home.owed = home.family.members * if is_harvest { 2 } else { 1 }
+      }
     }
   }
 }
@@ -133,6 +137,7 @@ fn end_rumble(
           or (home.place == :quay and roll < villages.quay_danger(blast)) {
         dead.push((home.family, home.place == :quay))
         home.place = :dead
+        home.owed = 0
       }
     }
 
@@ -157,6 +162,7 @@ fn expect_same_people(game: Game, homes: [Home]) {
     expect (real.family, real.place, real.trust)
       == (homes[i].family, homes[i].place, homes[i].trust)
     expect real.memories.map(it => (it.year, it.experience)) == homes[i].past
+    expect real.owed() == homes[i].owed
   }
 }
 
@@ -193,10 +199,11 @@ fn play_both(seed: u64, budgets: [Shares], orders: [[Warning; 5]], pledges: [[Bo
     if mountain.rumble is some(rumble) {
       for week in rumble.weeks {
         expect_same_people(game, homes)
+        pledged = pledges[weeks % pledges.size]
         for village in Village.all {
           warning = orders[weeks % orders.size][Int(village)]
           game.set_warning(village, warning)
-          is_pledged = pledges[weeks % pledges.size][Int(village)]
+          is_pledged = pledged[Int(village)]
           game.set_pledge(village, is_pledged)
           road = village.road_capacity(game.worth.roads)
           take_the_road(
@@ -209,6 +216,13 @@ fn play_both(seed: u64, budgets: [Shares], orders: [[Warning; 5]], pledges: [[Bo
             road,
           )
         }
+
+        // The game hasn't yet played the week, but leaving doesn't change what's at stake.
+        expect game.owed_if_all_left() == homes.sum(home => {
+          village = home.family.village
+          if home.place != :home or not pledged[Int(village)] { return home.owed }
+          home.family.members * if village.harvest == rumble.season { 2 } else { 1 }
+        })
 
         take_the_boats(edit homes, game.worth.boats)
         game.advance()

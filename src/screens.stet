@@ -136,7 +136,10 @@ pub fn warnings(game: Game) -> Text {
 pub fn pledges(game: Game) -> Text {
   pledged = Village.all.filter(village => game.is_pledged(village))
   names = if pledged.is_empty() { "no village" } else { listed(pledged.map(it => "{it.title}")) }
-  paragraph("Relief is pledged to {names}. The chest holds {crowns(game.chest)}.")
+  paragraph("Relief is pledged to {names}.") + paragraph(
+    "The chest holds {crowns(game.chest)}. You owe {game.island.owed().with_commas()} so far, and "
+      + "{game.owed_if_all_left().with_commas()} if all under a pledge go."
+  )
 }
 
 pub const help = """
