@@ -83,9 +83,13 @@ fn write_outcome(outcome: Outcome) -> Text {
     "  It came to nothing.\n"
   }
 
+  relief = news.relief(outcome.relief).map(sentences => item(sentences)) else ""
   returned = news.passengers(outcome.crossings_home)
   homecoming = if returned > 0 { "  {returned} sailed home.\n" } else { "" }
-  ending + homecoming + (news.emigration(outcome.emigrants).map(sentence => item(sentence)) else "")
+  ending
+    + relief
+    + homecoming
+    + (news.emigration(outcome.emigrants).map(sentence => item(sentence)) else "")
 }
 
 pub fn census(island: Island) -> Text {

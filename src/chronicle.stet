@@ -3,7 +3,7 @@ import ./boats { Crossing }
 import ./budget { Spending }
 import ./household { Experience, Family, Warning }
 import ./instruments { Reading }
-import ./island { Departure, Loss }
+import ./island { Departure, Loss, Payout }
 import ./villages { Village }
 import ./volcano { Eruption, Season, Shaking }
 
@@ -34,6 +34,7 @@ pub data Opinion { village: Village, experience: Experience, trust: Int }
 pub data Outcome {
   eruption: Eruption?,
   losses: List<Loss>,
+  relief: Payout,
   emigrants: List<Family>,
   crossings_home: List<Crossing>,
   opinions: List<Opinion>,
@@ -81,6 +82,14 @@ pub spec fn taken_off_in(chronicle: [Entry]) -> Int {
 
 pub spec fn saved_in(chronicle: [Entry]) -> Int {
   chronicle.sum(entry => if entry.event is :spent(spent) { spent.chest } else { 0 })
+}
+
+pub spec fn paid_in(chronicle: [Entry]) -> Int {
+  chronicle.sum(entry => if entry.event is :ended(outcome) {
+    outcome.relief.paid.crowns
+  } else {
+    0
+  })
 }
 
 pub spec fn departures_in(responses: [Response]) -> Int {

@@ -48,8 +48,8 @@ pub type Game {
   claim every method except [advance, hold_council] { @worth == old @worth }
   claim every method except [set_shares] { @shares == old @shares }
 
-  // The chest holds every crown that was put in it.
-  claim @chest == chronicle.saved_in(@chronicle)
+  // The chest holds every crown that was put in it, less the relief that has been paid.
+  claim @chest == chronicle.saved_in(@chronicle) - chronicle.paid_in(@chronicle)
 
   // Only a year with a rumble has weeks.
   claim if @date.turn is :week(index) {
@@ -220,6 +220,7 @@ pub fn Game.advance(edit self) {
   // All else that happens to the islanders is in the two steps that two_mountains.stet covers.
   claim never uses Island.warn except [Game.pass_week]
   claim never uses Island.suffer except [Game.pass_week]
+  claim never uses Island.pay_relief except [Game.pass_week]
   claim never uses Island.look_back except [Game.pass_week]
   claim never uses Island.stand_down except [Game.pass_week]
 
@@ -455,13 +456,15 @@ fn Game.end_rumble(edit self) {
   eruption = visible_part(@rumble().ending)
   var luck = random.stream(@seed, luck_streams + @date.year)
   losses = if eruption is some(blast) { @island.suffer(blast, edit luck) } else { List<Loss>() }
+  relief = @island.pay_relief(@chest)
+  @chest = relief.left
   @island.look_back(@date.year, eruption)
   emigrants = @island.stand_down()
   crossings_home = @island.bring_home(boats.fleet(@worth.boats))
   opinions = Village.all.filter_map(village => opinion_in(@island, village))
   @chronicle.push(Entry {
     year: @date.year,
-    event: :ended(Outcome { eruption, losses, emigrants, crossings_home, opinions }),
+    event: :ended(Outcome { eruption, losses, relief, emigrants, crossings_home, opinions }),
   })
 
   @warnings = all_calm()

@@ -103,6 +103,12 @@ pub fn Household.owed(self) -> Size {
   @family.relief_for_leaving(@alarm.has_left_harvest)
 }
 
+pub fn Household.receive_relief(edit self) {
+  proved require @owed() > 0
+
+  @alarm.relief = :paid
+}
+
 table fear(shaking: Shaking) -> Int {
   :faint   => 0
   :strong  => 10

@@ -41,8 +41,8 @@ pub type Island { pub readonly households: List<Household>, pub readonly enrolle
     }
   }
 
-  // Only a week at home adds to what a household has been through.
-  claim every method except [warn, look_back] {
+  // Only a week at home, or being paid, adds to what a household has been through.
+  claim every method except [warn, pay_relief, look_back] {
     every i, before in old @households { @households[i].alarm == before.alarm }
   }
 
@@ -310,6 +310,52 @@ pub fn Island.suffer(edit self, eruption: Eruption, edit luck: random.Rng) -> Li
 }
 
 pub fn Island.owed(self) -> Size { @households.sum(household => household.owed()) }
+
+pub data Debts { households: Size = 0, crowns: Size = 0 }
+
+fn Debts.add(edit self, crowns: Size) {
+  @households += 1
+  @crowns += crowns
+}
+
+// How one rumble's debts were settled, and what was then left in the chest.
+pub data Payout { paid: Debts = Debts {}, unpaid: Debts = Debts {}, left: Size }
+
+// Goes down the register, and pays each debt in full if what's left in the chest covers it.
+pub fn Island.pay_relief(edit self, chest: Size) -> Payout {
+  // Every crown that leaves the chest cancels a crown of debt, and the rest of the debt is unpaid.
+  claim result.left + result.paid.crowns == chest
+  claim result.paid.crowns == (old self).owed() - @owed()
+  claim result.unpaid.crowns == @owed()
+
+  // Only a living household that was owed is paid, and nothing else about it changes.
+  claim every i, before in old @households {
+    now = @households[i]
+    now == before
+      or (before.is_resident()
+        and before.alarm.relief is :unpaid
+        and now.place == before.place
+        and now.alarm == Alarm { ..before.alarm, relief: :paid })
+  }
+
+  // Nobody goes without while the chest could still pay them.
+  claim every household in @households { household.owed() == 0 or household.owed() > result.left }
+
+  var payout = Payout { left: chest }
+  for edit household in @households {
+    debt = household.owed()
+    if debt == 0 { continue }
+    if debt <= payout.left {
+      household.receive_relief()
+      payout.left -= debt
+      payout.paid.add(debt)
+    } else {
+      payout.unpaid.add(debt)
+    }
+  }
+
+  payout
+}
 
 // Has each resident judge the mayor on the rumble that has just ended.
 pub fn Island.look_back(edit self, year: Int, eruption: Eruption?) {

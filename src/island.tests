@@ -121,3 +121,38 @@ test "an eruption takes no notice of what anyone thinks of the mayor" (seed: u64
   var luck = random.new(seed), same_luck = random.new(seed)
   expect devoted.suffer(northern, edit luck) == fresh.suffer(northern, edit same_luck)
 }
+
+// Ashgrove households of these sizes, who have all gone to the quay under a pledge.
+fn owing(sizes: [household.Members]) -> Island {
+  var island = Island(sizes.map(members => family(:ashgrove, members)))
+  _ = island.warn(:ashgrove, :evacuate, spring, is_pledged: true)
+  island
+}
+
+test "debts are paid whole, in the register's order, passing over any that's too large" {
+  var island = owing([4, 5, 2, 1])
+  expect island.pay_relief(6) == Payout {
+    paid: Debts { households: 2, crowns: 6 },
+    unpaid: Debts { households: 2, crowns: 6 },
+    left: 0,
+  }
+
+  expect island.households.map(it => it.alarm.relief) == [:paid, :unpaid, :paid, :unpaid]
+}
+
+test "a debt to the dead lapses, and doesn't come back in a later rumble" {
+  var island = owing(List.filled(40, 1)), luck = random.new(1)
+  living = 40 - island.suffer(northern, edit luck).size
+  expect 0 < living < 40
+  expect island.pay_relief(100)
+    == Payout { paid: Debts { households: living, crowns: living }, left: 100 - living }
+  island.look_back(1, northern)
+  expect island.pay_relief(100) == Payout { left: 100 }
+}
+
+test "an unpaid debt doesn't carry over" {
+  var island = owing([4])
+  expect island.pay_relief(3).left == 3
+  island.look_back(1, none)
+  expect island.pay_relief(100) == Payout { left: 100 }
+}

@@ -7,6 +7,7 @@ import ./budget { Shares }
 import ./families
 import ./game { Game }
 import ./household { Experience, Family, Place, Warning }
+import ./island { Debts, Payout }
 import ./villages { Village }
 import ./volcano { Eruption, Rumble, Shaking, Volcano }
 import ./chronicle
@@ -122,13 +123,12 @@ fn take_the_boats(edit homes: List<Home>, worth: Size) {
 }
 
 // Returns each family that dies, and whether it was on the quay.
-fn end_rumble(
+fn strike(
   edit homes: List<Home>,
   seed: u64,
   year: Int,
-  rumble: Rumble,
+  eruption: Eruption?,
 ) -> List<(Family, Bool)> {
-  eruption = if rumble.ending is :erupted(blast) { some(blast) } else { none }
   var luck = random.stream(seed, 200 + year), dead = List<(Family, Bool)>()
   for edit home in homes {
     if eruption is some(blast) {
@@ -140,8 +140,20 @@ fn end_rumble(
         home.owed = 0
       }
     }
+  }
 
+  dead
+}
+
+// Each survivor in turn is paid or isn't, judges the mayor, and then comes home or emigrates.
+fn end_rumble(edit homes: List<Home>, year: Int, eruption: Eruption?, chest: Int) -> Payout {
+  var paid = List<Int>(), unpaid = List<Int>()
+  for edit home in homes {
     if not home.is_resident() { continue }
+    is_paid = 0 < home.owed <= chest - paid.sum()
+    is_cheated = home.owed > 0 and not is_paid
+    if is_paid { paid.push(home.owed) }
+    if is_cheated { unpaid.push(home.owed) }
     experience = home.experience(eruption)
     past = home.past + [(year, experience)]
     is_worn_out = past.sum(((_, lived)) => lived.hardship) > home.family.roots + 20
@@ -153,7 +165,11 @@ fn end_rumble(
     }
   }
 
-  dead
+  Payout {
+    paid: Debts { households: paid.size, crowns: paid.sum() },
+    unpaid: Debts { households: unpaid.size, crowns: unpaid.sum() },
+    left: chest - paid.sum(),
+  }
 }
 
 fn expect_same_people(game: Game, homes: [Home]) {
@@ -229,10 +245,14 @@ fn play_both(seed: u64, budgets: [Shares], orders: [[Warning; 5]], pledges: [[Bo
         weeks += 1
       }
 
-      dead = end_rumble(edit homes, seed, year, rumble)
+      eruption = if rumble.ending is :erupted(blast) { some(blast) } else { none }
+      dead = strike(edit homes, seed, year, eruption)
+      payout = end_rumble(edit homes, year, eruption, chest)
+      chest = payout.left
       ending = game.chronicle.last_where(it => it.event is :ended(_))?.event
       some(:ended(outcome)) = ending else panic("the rumble has ended")
       expect outcome.losses.map(loss => (loss.family, loss.was_on_quay)) == dead
+      expect outcome.relief == payout
       expect_opinions(outcome.opinions, homes)
     }
 

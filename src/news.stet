@@ -2,8 +2,8 @@
 import ./boats { Crossing }
 import ./chronicle { Event, Opinion, Outcome, Response, WeekRecord }
 import ./household { Experience, Family }
-import ./island { Loss }
-import ./prose { columns, listed, paragraph, people }
+import ./island { Debts, Loss, Payout }
+import ./prose { columns, crowns, listed, paragraph, people }
 import ./villages { Village, compass_point }
 import ./volcano { Eruption, Force }
 
@@ -70,6 +70,7 @@ fn tell_outcome(outcome: Outcome) -> Text {
     "\nThe shaking fades, and the mountain goes back to sleep.\n"
   }
 
+  if relief(outcome.relief) is some(sentences) { text.add(paragraph(sentences)) }
   returned = passengers(outcome.crossings_home)
   trips =
     outcome.crossings_home.count(trip => trip.passengers > 0).with_noun("boatload", "boatloads")
@@ -115,6 +116,22 @@ pub fn deaths(losses: [Loss]) -> List<Text> {
     families = losses.filter(loss => loss.was_on_quay == is_quay).map(loss => loss.family)
     roll_call("Dead {place}", families)
   })
+}
+
+// There's nothing to tell if nobody was owed and the chest is empty.
+pub fn relief(payout: Payout) -> Text? {
+  if payout.paid.households + payout.unpaid.households == 0 {
+    if payout.left == 0 { return none }
+    return "No relief is owed, and the chest keeps its {crowns(payout.left)}."
+  }
+
+  "Relief paid: {owed_to(payout.paid)}. Unpaid: {owed_to(payout.unpaid)}. "
+    + "That leaves {crowns(payout.left)} in the chest."
+}
+
+fn owed_to(debts: Debts) -> Text {
+  if debts.households == 0 { return "none" }
+  "{crowns(debts.crowns)} to {debts.households.with_noun("household")}"
 }
 
 pub fn emigration(emigrants: [Family]) -> Text? { roll_call("Gone for good", emigrants) }

@@ -79,6 +79,7 @@ test "an eruption's news tells of the dead, the returned and the emigrated" {
   told = tell(:ended(Outcome {
     eruption: Eruption { force: :small, bearing: 0 },
     losses: [Loss { family: family("Rego", :ashgrove, 5), was_on_quay: false }],
+    relief: Payout { left: 0 },
     emigrants: [family("Lima", :dunmere, 2)],
     crossings_home: some_crossings(),
     opinions: [Opinion { village: :ashgrove, experience: :unwarned, trust: 45 }],
@@ -94,4 +95,11 @@ test "an eruption's news tells of the dead, the returned and the emigrated" {
     "",
     "  Ashgrove  trust 45  \"Where was your order when it mattered?\"",
   ]
+}
+
+test "relief is news if anyone was owed, or there's anything in the chest" {
+  expect relief(Payout { left: 0 }) is none
+  expect relief(Payout { left: 9 }) == "No relief is owed, and the chest keeps its 9 crowns."
+  expect relief(Payout { unpaid: Debts { households: 1, crowns: 1 }, left: 0 })
+    == "Relief paid: none. Unpaid: 1 crown to 1 household. That leaves 0 crowns in the chest."
 }

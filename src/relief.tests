@@ -12,6 +12,13 @@ fn enter(edit game: Game, lines: Str) -> Text {
   replies.words().list().join(" ")
 }
 
+// Expects these words in the news that the lines bring, and then in the chronicle.
+fn expect_payout(edit game: Game, lines: Str, paid: Str, unpaid: Str, left: Int) {
+  report = "Relief paid: {paid}. Unpaid: {unpaid}. That leaves {left} crowns in the chest."
+  expect enter(edit game, lines).contains(report) and game.chest == left
+  expect enter(edit game, "chronicle").contains(report)
+}
+
 test "the chest fills by its share, never wears, and gets nothing from three shares" {
   var game = Game(7)
   expect enter(edit game, "look").contains("chest 0 0 0 crowns saved")
@@ -27,7 +34,8 @@ test "the chest fills by its share, never wears, and gets nothing from three sha
 test "a pledge moves a village at its harvest, where a watch alone doesn't" {
   var game = Game(10), unpledged = Game(10)
   expect enter(edit game, "spend 1 1 1 1; next; watch c; p c; next").contains("Cinderfold sends 23")
-  expect enter(edit game, "next").contains("Cinderfold sends 21")
+  expect_payout(edit game, "next", "88 crowns to 13 households", "none", 62)
+  expect enter(edit game, "chronicle").contains("21 left Cinderfold")
   expect not enter(edit unpledged, "spend 1 1 1 1; next; watch c; next; next")
     .contains("Cinderfold sends")
 }
@@ -91,6 +99,8 @@ test "a withdrawn pledge is still owed to those who took it" {
     .contains("You owe 22 so far")
   expect enter(edit game, "unpledge a")
     .contains("pledged to no village. The chest holds 150 crowns. You owe 22 so far, and 22 if all")
+  expect_payout(edit game, "next", "22 crowns to 6 households", "none", 128)
+  expect enter(edit game, "chronicle").count("22 left Ashgrove") == 2
 }
 
 test "a pledge owes nothing to those who had already left" {
@@ -98,4 +108,54 @@ test "a pledge owes nothing to those who had already left" {
   told = enter(edit game, "spend 1 1 1 1; next; evacuate a; next; pledge a")
   ashgrove = game.island.census_of(:ashgrove)
   expect told.contains("You owe 0 so far, and {ashgrove.total() - 22} if all")
+}
+
+test "a chest that covers the debts pays them all" {
+  var game = Game(7)
+  expect_payout(
+    edit game,
+    "spend 1 1 1 1; next; evacuate d; pledge d; next",
+    "30 crowns to 6 households",
+    "none",
+    120,
+  )
+  expect enter(edit game, "chronicle").contains("30 left Dunmere")
+}
+
+test "an empty chest pays nobody" {
+  var game = Game(7)
+  expect_payout(
+    edit game,
+    "next; evacuate d; pledge d; next",
+    "none",
+    "33 crowns to 7 households",
+    0,
+  )
+  expect enter(edit game, "chronicle").contains("33 left Dunmere")
+}
+
+test "a short chest pays as many as it can" {
+  var game = Game(10)
+  told = enter(edit game, "spend 3 3 3 1; next; evacuate c; pledge c; next")
+  expect told.contains("The chest holds 60 crowns") and told.contains("Cinderfold sends 26")
+  expect_payout(edit game, "next", "60 crowns to 10 households", "42 crowns to 6 households", 0)
+  expect enter(edit game, "chronicle").contains("25 left Cinderfold")
+}
+
+test "after an eruption, only the living are paid" {
+  var game = Game(13)
+  _ = enter(edit game, "spend 1 1 1 1; {"next; ".repeat(8)}evacuate all; pledge all; next")
+  expect game.chest == 459
+  expect_payout(edit game, "next", "369 crowns to 85 households", "none", 90)
+  expect game.island.census().dead == 117
+  lapsed = game.island.households
+    .filter(it => it.place is :dead and it.alarm.relief is :unpaid)
+    .sum(it => it.family.relief_for_leaving(it.alarm.has_left_harvest))
+  expect 369 + lapsed == 473
+}
+
+test "a resignation settles nothing" {
+  var game = Game(10)
+  told = enter(edit game, "spend 1 1 1 1; next; evacuate a; pledge a; next; resign")
+  expect not told.contains("Relief paid") and game.chest == 150
 }
