@@ -11,6 +11,9 @@ pub const ruin = 20
 // How much a pledge adds to the urge to leave, in a household that believes it.
 const pledge_urge = 15
 
+// The trust that a broken pledge costs.
+const betrayal = 15
+
 pub type Warning = calm | watch | evacuate
 pub type Place = home | quay | mainland | emigrated | dead
 pub type Hardship = Int where 0 <= it <= ruin
@@ -69,7 +72,20 @@ pub table Experience | trust_change: Int | hardship: Hardship {
   unwarned           | -25               | 20
 }
 
-pub data Memory { year: Int, experience: Experience }
+pub data Memory { year: Int, experience: Experience, relief: Relief }
+
+fn Memory.trust_change(self) -> Int {
+  usual = @experience.trust_change
+  match @relief {
+    :not_due => usual
+    :paid => if usual < 0 { -usual.abs().ceil_div(2) } else { usual }
+    :unpaid => usual - betrayal
+  }
+}
+
+fn Memory.hardship(self) -> Hardship {
+  if @relief is :paid { @experience.hardship.ceil_div(2) } else { @experience.hardship }
+}
 
 pub type Household {
   pub readonly family: Family,
@@ -89,7 +105,7 @@ pub type Household {
 
 spec fn trust_from(memories: [Memory]) -> Int {
   latest = memories.last() else return first_trust
-  (trust_from(memories[..memories.size - 1]) + latest.experience.trust_change).clamp(0, 100)
+  (trust_from(memories[..memories.size - 1]) + latest.trust_change()).clamp(0, 100)
 }
 
 pub fn Household.new(family: Family, place: Place) -> Household { Household { family, place } }
@@ -124,7 +140,13 @@ fn Household.weight_of(self, warning: Warning) -> Int {
   }
 }
 
-fn Household.counts_on_relief(self, outlook: Outlook) -> Bool { outlook.is_pledged }
+fn Household.believes_pledges(self) -> Bool {
+  not @memories.any(memory => memory.relief is :unpaid)
+}
+
+fn Household.counts_on_relief(self, outlook: Outlook) -> Bool {
+  outlook.is_pledged and @believes_pledges()
+}
 
 fn Household.urge_to_leave(self, outlook: Outlook) -> Int {
   lure = if @counts_on_relief(outlook) { pledge_urge } else { 0 }
@@ -225,7 +247,8 @@ fn Household.experience_of_safety(self, seen: Aftermath) -> Experience {
 
 // Whether `later` is this household with one more memory, which is of its own part in the rumble.
 pub spec fn Household.has_judged(self, later: Household, year: Int, seen: Aftermath) -> Bool {
-  later.memories == @memories + [Memory { year, experience: @experience(seen) }]
+  later.memories
+    == @memories + [Memory { year, experience: @experience(seen), relief: @alarm.relief }]
 }
 
 // Judges the mayor on the rumble that has just ended.
@@ -234,13 +257,16 @@ pub fn Household.look_back(edit self, year: Int, seen: Aftermath) {
   claim (old self).has_judged(self, year, seen)
   claim @place == old @place and @alarm == Alarm {}
 
-  // A needless order always costs trust, for as long as there's any to lose.
+  // A needless order always costs trust, paid or not, for as long as there's any to lose.
   claim if (old @alarm).highest is :evacuate and not seen.is_village_struck {
     @trust < old @trust or @trust == 0
   }
 
   // Nobody holds it against the mayor that they were left in peace.
-  claim if (old @alarm).highest is :calm and not seen.is_village_struck and @place is :home {
+  claim if (old @alarm).highest is :calm
+      and not seen.is_village_struck
+      and @place is :home
+      and (old @alarm).relief is :not_due {
     @trust >= old @trust
   }
 
@@ -256,25 +282,26 @@ pub fn Household.look_back(edit self, year: Int, seen: Aftermath) {
   // Those who set out or whose village was struck suffer hardship, and nobody else does.
   claim (@hardship_in(year) > 0) == (@place is not :home or seen.is_village_struck)
 
-  experience = @experience(seen)
-  @memories.push(Memory { year, experience })
-  @trust = (@trust + experience.trust_change).clamp(0, 100)
+  memory = Memory { year, experience: @experience(seen), relief: @alarm.relief }
+  @memories.push(memory)
+  @trust = (@trust + memory.trust_change()).clamp(0, 100)
   @alarm = Alarm {}
 }
 
 pub fn Household.hardship_in(self, year: Int) -> Hardship {
   memory = @memories.last_where(memory => memory.year == year) else return 0
-  memory.experience.hardship
+  memory.hardship()
 }
 
 // Whether it would rather stay on the mainland than come back and go through it all again.
 pub fn Household.has_had_enough(self) -> Bool {
-  @memories.sum(memory => memory.experience.hardship) > @family.roots + 20
+  @memories.sum(memory => memory.hardship()) > @family.roots + 20
 }
 
 // Other things being equal, a household that trusts the mayor less is never the first to go.
 pub proof fn distrust_slows(wary: Household, trusting: Household, outlook: Outlook) {
   require wary.family == trusting.family and wary.alarm == trusting.alarm
+  require not outlook.is_pledged or trusting.believes_pledges() or not wary.believes_pledges()
   require wary.trust < trusting.trust
   claim if wary.wants_to_leave(outlook) { trusting.wants_to_leave(outlook) }
   claim if outlook.warning is :evacuate {

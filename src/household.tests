@@ -157,6 +157,53 @@ test "an upheaval cuts a household's tax by a quarter, by half or to nothing" {
   expect [0, ruin / 4, ruin / 2, ruin].has(each(Experience.all).hardship)
 }
 
+// A household that has set out under a pledge, been paid or not, and come home again.
+fn after_a_pledge(outlook: Outlook, seen: Aftermath, is_paid: Bool) -> Household {
+  var home = household(10)
+  home.face_week(outlook, 100)
+  if is_paid and home.owed() > 0 { home.receive_relief() }
+  home.live_through([], seen)
+  home
+}
+
+// Returns the change of trust, and the hardship.
+fn effect_of(outlook: Outlook, seen: Aftermath, is_paid: Bool) -> (Int, Int) {
+  home = after_a_pledge(outlook, seen, is_paid)
+  (home.trust - first_trust, home.hardship_in(1))
+}
+
+test "relief halves hardship and a loss of trust, rounding up, and leaves a gain alone" {
+  expect effect_of(Outlook { ..pledge, warning: :watch }, nothing, is_paid: true) == (-3, 3)
+  expect effect_of(pledged_order, nothing, is_paid: true) == (-6, 5)
+  expect effect_of(Outlook { ..pledged_order, is_harvest: true }, nothing, is_paid: true)
+    == (-9, 10)
+  expect effect_of(pledged_order, disaster, is_paid: true) == (25, 5)
+}
+
+test "a broken pledge takes 15 off any change of trust, and eases no hardship" {
+  expect effect_of(pledge, nothing, is_paid: false) == (-12, 5)
+  expect effect_of(pledged_order, nothing, is_paid: false) == (-27, 10)
+  expect effect_of(pledged_order, disaster, is_paid: false) == (10, 10)
+}
+
+test "the 15 comes off before trust is held to 100" {
+  var home = after_a_pledge(pledged_order, disaster, is_paid: true)
+  expect home.trust == 95
+  home.live_through([pledged_order], disaster)
+  expect home.trust == 100
+}
+
+test "a cheated household is owed if it leaves again, but even being paid doesn't win it back" {
+  var home = after_a_pledge(pledged_order, nothing, is_paid: false)
+  expect not home.wants_to_leave(pledge)
+  home.face_week(pledged_order, 100)
+  expect home.owed() == 4
+  home.receive_relief()
+  home.live_through([], nothing)
+  expect not home.wants_to_leave(pledge)
+  expect after_a_pledge(pledged_order, nothing, is_paid: true).wants_to_leave(pledge)
+}
+
 // What someone who watched one household through a rumble would have seen.
 data Story {
   heard: List<Warning> = [],

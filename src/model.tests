@@ -12,12 +12,15 @@ import ./villages { Village }
 import ./volcano { Eruption, Rumble, Shaking, Volcano }
 import ./chronicle
 
+data Lived { year: Int, experience: Experience, hardship: Int }
+
 data Home {
   family: Family,
   place: Place = :home,
   trust: Int = 70,
-  past: List<(Int, Experience)> = [],  // by year
-  heard: List<Warning> = [],           // in each week of this rumble that it began at home
+  past: List<Lived> = [],
+  was_cheated: Bool = false,
+  heard: List<Warning> = [],  // in each week of this rumble that it began at home
   weeks_queued: Int = 0,
   has_left_harvest: Bool = false,
   owed: Int = 0,
@@ -36,7 +39,7 @@ fn Home.is_moved_by(
   packing = @heard.size - 1 - (@heard.find_last_where(it => it == :calm) else -1)
   weight = [0, @trust / 4, @trust * (6 + min(packing, 3)) / 6][Int(warning)]
   fear = [0, 10, 25][Int(shaking)]
-  if is_pledged { return weight + fear + gone / 4 + 15 > @family.roots }
+  if is_pledged and not @was_cheated { return weight + fear + gone / 4 + 15 > @family.roots }
   weight + fear + gone / 4 > @family.roots + if is_harvest { @family.stake } else { 0 }
 }
 
@@ -74,8 +77,7 @@ fn Home.experience(self, eruption: Eruption?) -> Experience {
 fn taxes(homes: [Home], year: Int) -> Int {
   var twentieths = 0
   for home in homes {
-    lost =
-      home.past.sum(((when, experience)) => if when == year - 1 { experience.hardship } else { 0 })
+    lost = home.past.sum(lived => if lived.year == year - 1 { lived.hardship } else { 0 })
     if home.is_resident() { twentieths += home.family.members * (20 - lost) }
   }
 
@@ -155,13 +157,18 @@ fn end_rumble(edit homes: List<Home>, year: Int, eruption: Eruption?, chest: Int
     if is_paid { paid.push(home.owed) }
     if is_cheated { unpaid.push(home.owed) }
     experience = home.experience(eruption)
-    past = home.past + [(year, experience)]
-    is_worn_out = past.sum(((_, lived)) => lived.hardship) > home.family.roots + 20
+    var hardship: Int = experience.hardship, change = experience.trust_change
+    if is_paid { hardship -= hardship / 2 }
+    if is_paid and change < 0 { change += -change / 2 }
+    if is_cheated { change -= 15 }
+    past = home.past + [Lived { year, experience, hardship }]
+    is_worn_out = past.sum(lived => lived.hardship) > home.family.roots + 20
     home = Home {
       family: home.family,
       place: if home.place == :mainland and is_worn_out { :emigrated } else { :home },
-      trust: (home.trust + experience.trust_change).clamp(0, 100),
+      trust: (home.trust + change).clamp(0, 100),
       past,
+      was_cheated: home.was_cheated or is_cheated,
     }
   }
 
@@ -177,7 +184,8 @@ fn expect_same_people(game: Game, homes: [Home]) {
   for i, real in game.island.households {
     expect (real.family, real.place, real.trust)
       == (homes[i].family, homes[i].place, homes[i].trust)
-    expect real.memories.map(it => (it.year, it.experience)) == homes[i].past
+    expect real.memories.map(it => (it.year, it.experience))
+      == homes[i].past.map(it => (it.year, it.experience))
     expect real.owed() == homes[i].owed
   }
 }
@@ -189,7 +197,7 @@ fn expect_opinions(opinions: [chronicle.Opinion], homes: [Home]) {
   )
   for opinion in opinions {
     asked = homes.filter(it => it.family.village == opinion.village and it.is_resident())
-    views = asked.map(it => it.past[it.past.size - 1].1)
+    views = asked.map(it => it.past[it.past.size - 1].experience)
     expect opinion.trust == asked.sum(it => it.trust) / asked.size
     expect views.all(
       view => views.count(it => it == view) <= views.count(it => it == opinion.experience)

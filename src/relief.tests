@@ -147,7 +147,7 @@ test "after an eruption, only the living are paid" {
   _ = enter(edit game, "spend 1 1 1 1; {"next; ".repeat(8)}evacuate all; pledge all; next")
   expect game.chest == 459
   expect_payout(edit game, "next", "369 crowns to 85 households", "none", 90)
-  expect game.island.census().dead == 117
+  expect game.island.census().dead == 117 and game.island.taxes(4) == 396
   lapsed = game.island.households
     .filter(it => it.place is :dead and it.alarm.relief is :unpaid)
     .sum(it => it.family.relief_for_leaving(it.alarm.has_left_harvest))
@@ -158,4 +158,42 @@ test "a resignation settles nothing" {
   var game = Game(10)
   told = enter(edit game, "spend 1 1 1 1; next; evacuate a; pledge a; next; resign")
   expect not told.contains("Relief paid") and game.chest == 150
+}
+
+fn second_years_taxes(seed: u64, lines: Str) -> Int {
+  var game = Game(seed)
+  _ = enter(edit game, lines)
+  expect game.date.year == 2
+  game.island.taxes(2)
+}
+
+test second_years_taxes {
+  7, "spend 1 1 1 1; next; evacuate d; pledge d; next"                    => 599
+  7, "spend 1 1 1 1; next; evacuate d; next"                              => 592
+  7, "next; evacuate d; pledge d; next"                                   => 590
+  10, "spend 1 1 1 1; next; watch c; p c; next; next"                     => 598
+  10, "spend 3 3 3 1; next; evacuate c; pledge c; next; next"             => 569
+  10, "spend 1 1 1 1; next; evacuate a; pledge a; next; unpledge a; next" => 588
+}
+
+fn trust_after(seed: u64, lines: Str, village: Village) -> Int? {
+  var game = Game(seed)
+  _ = enter(edit game, lines)
+  :ended(outcome) = (try game.chronicle.last_where(it => it.year == 1)).event else return none
+  outcome.opinions.first_where(opinion => opinion.village == village)?.trust
+}
+
+test trust_after {
+  7, "next; evacuate d; pledge d; next", :dunmere                          => 56
+  7, "next; evacuate d; next", :dunmere                                    => 60
+  10, "spend 1 1 1 1; next; watch c; p c; next; next", :cinderfold         => 67
+  10, "spend 3 3 3 1; next; evacuate c; pledge c; next; next", :cinderfold => 55
+}
+
+test "the cheated don't believe the next pledge, and their neighbors do" {
+  var game = Game(7)
+  _ = enter(edit game, "next; evacuate d; pledge d; next; next; next; watch d; pledge d")
+  told = enter(edit game, "next")
+  expect game.date.year == 3
+  expect told.contains("Dunmere sends 26 people") and told.contains("You owe 52 so far")
 }
