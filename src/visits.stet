@@ -1,8 +1,8 @@
 // A walk through a village, to hear what its households remember.
-import ./household { Household, Place }
+import ./household { Household, Place, Relief }
 import ./island { Island }
 import ./news
-import ./prose { item, people }
+import ./prose { item, listed, paragraph, people }
 import ./villages { Village }
 
 // Calls on the wariest household, a typical one and the most trusting.
@@ -45,4 +45,22 @@ fn describe(household: Household) -> Text {
     + memorable.last_items(3)
       .map(it => "    Year {it.year}: \"{news.saying(it.experience)}\"\n")
       .join("")
+    + on_pledges(household)
+}
+
+// No pledge is forgotten, however long ago it was kept or broken.
+fn on_pledges(household: Household) -> Text {
+  var said = List<Text>()
+  if years_when(household, :paid) is some(years) { said.push("You paid us our relief in {years}.") }
+  if years_when(household, :unpaid) is some(years) {
+    said.push("You cheated us in {years}, and we'll never believe a pledge again.")
+  }
+
+  if said.is_empty() { "" } else { paragraph("\"{said.join(" ")}\"", "    ") }
+}
+
+fn years_when(household: Household, relief: Relief) -> Text? {
+  years = household.memories.filter(it => it.relief == relief).map(it => "{it.year}")
+  if years.is_empty() { return none }
+  "{if years.size == 1 { "year" } else { "years" }} {listed(years)}"
 }

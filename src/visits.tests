@@ -23,3 +23,20 @@ test "a household tells of its own years, and a settler of none from before" {
   ]
   expect visit(island, :ashgrove) == "\nNobody lives in Ashgrove any more.\n"
 }
+
+test "a household says when it was paid or cheated, even after its other memories have faded" {
+  var island =
+    Island([Family { name: "Silva", village: :dunmere, members: 4, roots: 0, stake: 10 }])
+  conditions = Conditions { season: :spring, shaking: :strong, roads_worth: 0 }
+  for year in 1..=4 {
+    _ = island.warn(:dunmere, :evacuate, conditions, is_pledged: true)
+    _ = island.pay_relief(if year == 1 { 0 } else { 4 })
+    island.look_back(year, none)
+    _ = island.stand_down()
+  }
+
+  expect visit(island, :dunmere).lines().last_items(2) == [
+    "    \"You paid us our relief in years 2, 3 and 4. You cheated us in year 1, and",
+    "    we'll never believe a pledge again.\"",
+  ]
+}
