@@ -34,6 +34,8 @@ pub type Game {
   pub readonly shares: Shares,
   warnings: Warnings,
   pledges: Pledges,
+  // The chronicle only has those that stood for a week.
+  pub readonly has_ever_pledged: Bool = false,
   pub readonly chronicle: List<Entry>,
 }
   // Nothing that the mayor does changes the volcano.
@@ -131,6 +133,7 @@ pub fn Game.set_pledge(edit self, village: Village, is_pledged: Bool) {
   }
 
   @pledges[Int(village)] = is_pledged
+  if is_pledged { @has_ever_pledged = true }
 }
 
 // What this year's council will spend, if the shares stay as they are.

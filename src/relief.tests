@@ -197,3 +197,37 @@ test "the cheated don't believe the next pledge, and their neighbors do" {
   expect game.date.year == 3
   expect told.contains("Dunmere sends 26 people") and told.contains("You owe 52 so far")
 }
+
+// What the verdict says of relief after these lines, if anything.
+fn account_after(lines: Str) -> Text? {
+  var game = Game(10)
+  told = enter(edit game, "{lines}; resign")
+  account = try told.cut_text("You paid ").1
+  "{account.cut('.').0}"
+}
+
+test "the verdict accounts for the chest, if the mayor ever used it or pledged" {
+  expect account_after("spend 3 3 3 1; next; evacuate c; pledge c; next; next")
+    == "60 crowns in relief, let 42 crowns go unpaid, and left 0 crowns in the chest"
+  expect account_after(each("spend 1 1 1 1; next", "spend 1 1 1 1; next; e a; p a; next"))
+    == "0 crowns in relief, let 0 crowns go unpaid, and left 150 crowns in the chest"
+  expect account_after("next; pledge a; unpledge a")
+    == "0 crowns in relief, let 0 crowns go unpaid, and left 0 crowns in the chest"
+  expect account_after(each("next; evacuate a; next; next", "next; unpledge a")) is none
+}
+
+test "the verdict adds up every rumble's relief, and says that the other mayor gave none" {
+  var game = Game(7), told = ""
+  _ = enter(edit game, "spend 3 3 3 1")
+  while not game.is_over() { told = enter(edit game, "evacuate all; pledge all; next") }
+  var saved = 0, unpaid = 0
+  for entry in game.chronicle {
+    if entry.event is :spent(spent) { saved += spent.chest }
+    if entry.event is :ended(outcome) { unpaid += outcome.relief.unpaid.crowns }
+  }
+
+  expect told.contains(
+    "paid {saved - game.chest} crowns in relief, let {unpaid.with_commas()} crowns"
+  )
+  expect told.contains("three works, and gave no warnings or pledges, it would have killed 281.")
+}

@@ -13,6 +13,7 @@ fn is_same_term(one: Game, other: Game) -> Bool {
     and one.shares == other.shares
     and one.warnings == other.warnings
     and one.pledges == other.pledges
+    and one.has_ever_pledged == other.has_ever_pledged
 }
 
 // Whether both rumbles give the islanders the same week to live through. Their magma, their later

@@ -2,7 +2,7 @@
 import ./chronicle { Entry }
 import ./game { Game }
 import ./island { Census }
-import ./prose { heading, paragraph, people }
+import ./prose { crowns, heading, paragraph, people }
 import ./volcano { term_years }
 
 type Rescue = needless | most | part | little
@@ -81,19 +81,48 @@ fn decisions_in(chronicle: [Entry]) -> Int {
   chronicle.count(entry => entry.event is :spent(_) | :rumbled(_))
 }
 
-// The same island after as many turns, with equal shares and no warnings.
+// The same island after as many turns, with equal shares for the works, and no warnings or pledges.
 fn unwarned_twin(game: Game) -> Game {
   var twin = Game(game.seed)
   for _ in 0..decisions_in(game.chronicle) { twin.advance() }
   twin
 }
 
+fn has_used_relief(game: Game) -> Bool {
+  game.has_ever_pledged
+    or game.chronicle.any(entry => entry.event is :spent(spent) and spent.chest > 0)
+}
+
+fn write_relief(game: Game) -> Text {
+  if not has_used_relief(game) { return "" }
+  payouts = game.chronicle.filter_map(entry => if entry.event is :ended(outcome) {
+    some(outcome.relief)
+  } else {
+    none
+  })
+
+  paid = payouts.sum(payout => payout.paid.crowns)
+  unpaid = payouts.sum(payout => payout.unpaid.crowns)
+  "\n" + paragraph(
+    "You paid {crowns(paid)} in relief, let {crowns(unpaid)} go unpaid, and left "
+      + "{crowns(game.chest)} in the chest."
+  )
+}
+
 pub fn write(game: Game) -> Text {
   twin = unwarned_twin(game)
   census = game.island.census()
   unwarned_dead = twin.island.census().dead
+
+  // A mayor who has used the chest could take "equally" to include it.
+  policy = if has_used_relief(game) {
+    "among the three works, and gave no warnings or pledges"
+  } else {
+    "and gave no warnings"
+  }
+
   toll = "In your time the mountain killed {people(census.dead)}, and {census.emigrated} left for "
-    + "good. Under a mayor who shared the taxes equally and gave no warnings, it would have killed "
+    + "good. Under a mayor who shared the taxes equally {policy}, it would have killed "
     + "{unwarned_dead}."
 
   // Only the last turn of the last year ends the twin's term.
@@ -106,6 +135,7 @@ pub fn write(game: Game) -> Text {
 
   heading("The verdict")
     + paragraph(toll)
+    + write_relief(game)
     + "\n"
     + paragraph(legacy)
     + "\nTo face this same mountain again, start with --seed {game.seed}.\n"
