@@ -34,6 +34,7 @@ pub fn guide() -> Text {
     + section("The mountain", mountain())
     + section("The works", works)
     + section("The people", people)
+    + section("Relief", relief)
     + "\n{map}\n\n"
     + gazetteer()
 }
@@ -70,6 +71,17 @@ const people: List<Text> = [
     + "uprooted too often never come back.",
   "They judge you by what happened to them. A needless order costs trust, above all at harvest, "
     + "and so does a missing one. Being right earns it back.",
+]
+
+const relief: List<Text> = [
+  "A fourth share of the taxes goes to the CHEST. It never wears, and pays only for pledges.",
+  "A PLEDGE goes with any warning, even calm. It urges a village to go, and frees it from its "
+    + "harvest. Nobody can see into the chest, so you may pledge more than it holds.",
+  "Those who set out under a pledge are OWED a crown a head, or two in their harvest season, even "
+    + "if you then unpledge. When the rumble ends, each living household in turn is paid in full if "
+    + "the chest can cover it, or else gets nothing.",
+  "Being PAID halves a household's hardship, and any loss of trust. One that's CHEATED thinks much "
+    + "the worse of you, and never believes a pledge again.",
 ]
 
 fn gazetteer() -> Text {

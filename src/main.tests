@@ -102,3 +102,11 @@ test "the handbook gives the mountain's real thresholds" with scenarios {
     expect output.contains("25 m a week") and output.contains("below 30")
   })
 }
+
+test "the help, the guide and the prompts cover the chest and pledges" with scenarios {
+  with_program(() => {
+    expect play("help\n").contains(each("spend 2 1 1 1", "  pledge VILLAGES", "unpledge VILLAGES"))
+    expect play("guide\n").contains("OWED a crown a head")
+    expect play("").contains("BOATS [CHEST]") and play("\n").contains("pledge or unpledge VILLAGES")
+  })
+}
