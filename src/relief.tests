@@ -89,16 +89,18 @@ test "a pledge with no warning is still a word from the mayor, even if it moves 
 
 test "a pledge is answered with the chest, and with what it could cost" {
   var game = Game(7)
-  expect enter(edit game, "spend 1 1 1 1; next; evacuate d; pledge d")
-    .contains("pledged to Dunmere. The chest holds 150 crowns. You owe 0 so far, and 121 if all")
+  expect enter(edit game, "spend 1 1 1 1; next; evacuate d; pledge d").contains(
+    "pledged to Dunmere. The chest holds 150 crowns. You owe 0 so far, and would owe 121 if"
+  )
 }
 
 test "a withdrawn pledge is still owed to those who took it" {
   var game = Game(10)
   expect enter(edit game, "spend 1 1 1 1; next; evacuate a; pledge a; next")
     .contains("You owe 22 so far")
-  expect enter(edit game, "unpledge a")
-    .contains("pledged to no village. The chest holds 150 crowns. You owe 22 so far, and 22 if all")
+  expect enter(edit game, "unpledge a").contains(
+    "pledged to no village. The chest holds 150 crowns. You owe 22 so far, and would owe 22 if"
+  )
   expect_payout(edit game, "next", "22 crowns to 6 households", "none", 128)
   expect enter(edit game, "chronicle").count("22 left Ashgrove") == 2
 }
@@ -107,7 +109,7 @@ test "a pledge owes nothing to those who had already left" {
   var game = Game(10)
   told = enter(edit game, "spend 1 1 1 1; next; evacuate a; next; pledge a")
   ashgrove = game.island.census_of(:ashgrove)
-  expect told.contains("You owe 0 so far, and {ashgrove.total() - 22} if all")
+  expect told.contains("You owe 0 so far, and would owe {ashgrove.total() - 22} if")
 }
 
 test "a chest that covers the debts pays them all" {

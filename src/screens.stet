@@ -136,10 +136,9 @@ pub fn warnings(game: Game) -> Text {
 pub fn pledges(game: Game) -> Text {
   pledged = Village.all.filter(village => game.is_pledged(village))
   names = if pledged.is_empty() { "no village" } else { listed(pledged.map(it => "{it.title}")) }
-  paragraph("Relief is pledged to {names}.") + paragraph(
-    "The chest holds {crowns(game.chest)}. You owe {game.island.owed().with_commas()} so far, and "
-      + "{game.owed_if_all_left().with_commas()} if all under a pledge go."
-  )
+  (owed, at_stake) = (game.island.owed().with_commas(), game.owed_if_all_left().with_commas())
+  paragraph("Relief is pledged to {names}. The chest holds {crowns(game.chest)}.")
+    + paragraph("You owe {owed} so far, and would owe {at_stake} if everyone under a pledge left.")
 }
 
 pub const help = """
