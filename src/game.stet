@@ -61,6 +61,11 @@ pub type Game {
   // Nobody is left on the quay or the mainland between rumbles.
   claim if @date.turn is :council { @island.is_everyone_home() }
 
+  // No relief is due to anyone at home, so no debt carries over to the next council.
+  claim every household in @island.households {
+    household.place is not :home or household.alarm.relief is :not_due
+  }
+
   // The chronicle's boats account for everyone who has left the island and not come back.
   claim chronicle.taken_off_in(@chronicle)
     == island.people_in(@island.households, :mainland)
@@ -342,6 +347,14 @@ fn Game.pass_week(edit self, index: Size) {
   proved require @date.turn == :week(index)
   claim @chronicle.get((old @chronicle).size) is some(entry) and is_true_record(old self, entry)
   claim is_week_lived(old self, index, @island)
+  claim is_next_date(@volcano, old @date, @date)
+
+  // The warnings, the pledges and the chest all stand until the rumble ends.
+  claim if @date.turn is :week(_) {
+    @warnings == old @warnings and @pledges == old @pledges and @chest == old @chest
+  } else {
+    @warnings == all_calm() and @pledges == no_pledges()
+  }
 
   // Each village hears its own warning and pledge, and feels the shaking that the mayor was shown.
   claim before Island.warn(_, village, warning, felt, is_pledged) {
@@ -357,6 +370,7 @@ fn Game.pass_week(edit self, index: Size) {
 
   // The boats wait for this week's arrivals at the quay.
   claim before Island.warn(_, _, _, _, _) { Island.sail never called }
+  claim Island.sail.calls.size == 1
 
   shown = bulletin(@rumble(), index, @worth.instruments)
   conditions = Conditions {
@@ -443,6 +457,13 @@ fn Game.end_rumble(edit self) {
   claim before Island.look_back(_, _, _) {
     Island.cross never called and Island.stand_down never called
   }
+
+  // Debts are settled once, from the real chest, after the deaths and before anyone judges.
+  claim Island.pay_relief.calls.size == 1
+  claim before Island.pay_relief(_, chest) { chest == old @chest }
+  claim last Island.pay_relief returned payout and @chest == payout.left
+  claim before Island.suffer(_, _, _) { Island.pay_relief never called }
+  claim before Island.look_back(_, _, _) { Island.pay_relief returned _ }
 
   claim Island.suffer.calls.size == if (old self).rumble().ending is :erupted(_) { 1 } else { 0 }
   claim @island.is_everyone_home()

@@ -188,6 +188,14 @@ pub fn Island.warn(
     }
   }
 
+  // Just those who set out under a pledge are owed relief.
+  claim every i, before in old @households {
+    if before.family.village == village and before.place is :home {
+      now = @households[i]
+      now.alarm.relief == if is_pledged and now.place is :quay { :unpaid } else { :not_due }
+    }
+  }
+
   // Only those who are there hear the warning.
   claim every i, before in old @households {
     (before.family.village == village and before.place is :home) or @households[i] == before
@@ -342,7 +350,9 @@ pub fn Island.pay_relief(edit self, chest: Size) -> Payout {
   claim every household in @households { household.owed() == 0 or household.owed() > result.left }
 
   var payout = Payout { left: chest }
-  for edit household in @households {
+  for at, edit household in @households {
+    invariant payout.unpaid.crowns == @households[..at].sum(it => it.owed())
+
     debt = household.owed()
     if debt == 0 { continue }
     if debt <= payout.left {
@@ -368,6 +378,11 @@ pub fn Island.look_back(edit self, year: Int, eruption: Eruption?) {
     if before.is_resident() {
       before.has_judged(@households[i], year, aftermath(before.family.village, eruption))
     }
+  }
+
+  // Paid or not, nobody is owed anything afterward.
+  claim every household in @households {
+    not household.is_resident() or household.alarm.relief is :not_due
   }
 
   // Each one that was needlessly ordered out trusts the mayor less, if it still trusts at all.
