@@ -279,6 +279,18 @@ pub fn Household.look_back(edit self, year: Int, seen: Aftermath) {
     @trust > old @trust or @trust == 100
   }
 
+  // It stops believing pledges just when it has itself gone unpaid, and never starts again.
+  claim @believes_pledges() == ((old self).believes_pledges() and (old self).owed() == 0)
+
+  // Being paid never leaves it worse off than usual, and being cheated never better.
+  spec usual = (old self).experience(seen)
+  spec usual_trust = (old @trust + usual.trust_change).clamp(0, 100)
+  claim match (old @alarm).relief {
+    :not_due => @trust == usual_trust and @hardship_in(year) == usual.hardship
+    :paid => @trust >= usual_trust and @hardship_in(year) <= usual.hardship
+    :unpaid => @trust <= usual_trust and @hardship_in(year) == usual.hardship
+  }
+
   // Those who set out or whose village was struck suffer hardship, and nobody else does.
   claim (@hardship_in(year) > 0) == (@place is not :home or seen.is_village_struck)
 
@@ -307,4 +319,13 @@ pub proof fn distrust_slows(wary: Household, trusting: Household, outlook: Outlo
   claim if outlook.warning is :evacuate {
     wary.urge_to_leave(outlook) < trusting.urge_to_leave(outlook)
   }
+}
+
+// A pledge never holds a household back, and means nothing to one that has been cheated.
+pub proof fn only_believers_heed_a_pledge(household: Household, outlook: Outlook) {
+  spec pledged = Outlook { ..outlook, is_pledged: true }
+  spec unpledged = Outlook { ..outlook, is_pledged: false }
+  claim if household.wants_to_leave(unpledged) { household.wants_to_leave(pledged) }
+  claim household.believes_pledges()
+    or household.wants_to_leave(pledged) == household.wants_to_leave(unpledged)
 }
