@@ -46,3 +46,5 @@ yes 'spend 1 2 3' | head -n 20000 | "$PROGRAM" --seed 7 | tail -n 1 > flood
 expect_text flood '--seed 7'
 { printf '\nevacuate '; yes a | head -n 1000000 | tr '\n' ' '; echo; } | "$PROGRAM" --seed 7 > huge
 expect_text huge 'Ashgrove: evacuate.'
+{ printf '\npledge '; yes a | head -n 1000000 | tr '\n' ' '; echo; } | "$PROGRAM" --seed 7 > huge
+expect_text huge 'Relief is pledged to Ashgrove.'
