@@ -78,8 +78,8 @@ const relief: List<Text> = [
   "A PLEDGE goes with any warning, even calm. It urges a village to go, and frees it from its "
     + "harvest. Nobody can see into the chest, so you may pledge more than it holds.",
   "Those who set out under a pledge are OWED a crown a head, or two in their harvest season, even "
-    + "if you then unpledge. When the rumble ends, each living household in turn is paid in full if "
-    + "the chest can cover it, or else gets nothing.",
+    + "if you then unpledge. When the rumble ends, each living household in turn is paid in full "
+    + "if the chest can cover it, or else gets nothing.",
   "Being PAID halves a household's hardship, and any loss of trust. One that's CHEATED thinks much "
     + "the worse of you, and never believes a pledge again.",
 ]
