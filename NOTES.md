@@ -1,8 +1,7 @@
 # Notes
 
 ## Open questions
-- Is a pledge a warning, when the mayor is given a name? Here it isn't. A mayor who empties villages by pledges alone never cries wolf, and is the Sleeper or the Lucky however many lives that saves. The alternative is to count a pledge as a watch.
-- Should leaving on a pledge alone cost trust, if nothing happens? Here the usual change is that of a household that fled unwarned, so it gains 3 if it's paid, and loses 12 if it isn't. The alternative is to judge it as if it had left on a watch.
+- Should thanks ever outweigh a needless order? A paid household that was ordered out, and spared by an eruption on another side, loses just 2 before thanks, so the full 3 would make that a gain. Here rule 3 wins: it gives 1, and loses 1. The alternative is to make an exception to rule 3, and let it gain 1.
 
 ## Rules that must always hold
 1. Nothing that I do as mayor changes what the volcano does, or when.
@@ -13,6 +12,8 @@
 6. No boat carries more than its capacity, and nobody crosses the water without one.
 7. Every crown of the taxes goes to a work, is in the chest, or was paid to a living household that was owed it. The chest is never overdrawn.
 8. A household judges my pledges only by how it was treated itself.
+9. Only a household that was itself paid gives thanks, once for each payment.
+10. The rules for pledges and thanks change no number in a term with no pledge.
 
 ## Other rules
 The in-game `guide` gives the rules that a player needs. These aren't in it.
@@ -29,15 +30,17 @@ The in-game `guide` gives the rules that a player needs. These aren't in it.
 - A harvest is only lost to an order that's followed by no eruption. Any other leaving at harvest costs no more than in another season.
 - A household at home that believes its village's pledge has 15 more urge to leave that week, whatever the chest holds.
 - A household is owed only if it sets out while its village has a pledge, whether or not it believes it. Queuing earns nothing.
+- A household that sets out under a pledge, having heard no warning in that rumble, has the trust, hardship and words of one that left on a watch, whether or not it believed the pledge or is paid. A pledge adds no force to a later order, and is no warning to those who stay at home.
 - When a rumble ends, debts to the dead lapse. The rest are taken in the register's order, before anyone judges the mayor or emigrates. Each is paid in full if the chest can cover it, and otherwise not at all, and the next is tried. No debt carries over, and a resignation settles nothing.
-- A paid household has half of that rumble's hardship, for tax and toward emigrating, and half of any loss of trust. Both halves round up, and a gain of trust is unchanged.
+- A paid household has half of that rumble's hardship, for tax and toward emigrating, and half of any loss of trust. Both halves round up, and a gain of trust isn't halved.
+- A paid household's thanks add 3 to its change of trust, after any halving and before trust is held within 0 to 100, whatever it was owed and even if it was once cheated. After a needless order they stop short, so that it still loses at least 1.
 - An unpaid household has its usual hardship, and 15 taken off its usual change of trust, before trust is held within 0 to 100.
 - The news and the chronicle report on relief after each rumble, unless nobody was owed and the chest is empty.
 - A visited household names every year in which it was paid or cheated, however long ago.
 - Taxes are a crown a head. Last year's upheaval cuts a household's tax by a quarter, by half or to nothing, but only if it left home or its village was struck. Relief halves the hardship behind that cut.
 - The verdict compares the deaths with those of the same years under equal shares for the three works, with no chest, warnings or pledges.
 - The verdict reports on relief if a council ever put a crown in the chest, or the mayor ever pledged, even if no week passed under that pledge. Debts that lapsed, or that stood at a resignation, count as neither paid nor unpaid.
-- The mayor has cried wolf after false alarms in more than half of the rumbles, or after any if 75 people or more have emigrated. A false alarm here is a rumble with an order and no eruption. A mayor who never warned anyone is the Sleeper, or the Lucky if nobody died.
+- The mayor has cried wolf after false alarms in more than half of the rumbles, or after any if 75 people or more have emigrated. A false alarm here is a rumble with an order and no eruption. A mayor who never warned anyone is the Sleeper, or the Lucky if nobody died. For the name, a pledge that stood for a week counts as a watch, though the chronicle shows what was really said.
 - The chronicle reveals the truth when the term ends or the mayor resigns. After a resignation in a rumble, it reveals the rest of that rumble, and nothing of later years.
 - A line of input has no size limit, and one of 100 MB can take 1 GB of memory.
 - The exit code is 0 however the term went, 2 for a bad option or input that can't be read, 101 if the output can't be written, and 141 if its pipe is closed.
