@@ -82,6 +82,8 @@ const relief: List<Text> = [
     + "if the chest can cover it, or else gets nothing.",
   "Being PAID halves a household's hardship, and any loss of trust. One that's CHEATED thinks much "
     + "the worse of you, and never believes a pledge again.",
+  "A paid household then THANKS you with up to 3 points of trust, even if you once cheated it. "
+    + "But a needless order always costs you some.",
 ]
 
 fn gazetteer() -> Text {

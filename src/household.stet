@@ -14,6 +14,9 @@ const pledge_urge = 15
 // The trust that a broken pledge costs.
 const betrayal = 15
 
+// The most trust that a kept pledge earns.
+const full_thanks = 3
+
 pub type Warning = calm | watch | evacuate
 pub type Place = home | quay | mainland | emigrated | dead
 pub type Hardship = Int where 0 <= it <= ruin
@@ -72,13 +75,25 @@ pub table Experience | trust_change: Int | hardship: Hardship {
   unwarned           | -25               | 20
 }
 
+// Whether it was ordered out, and nothing then struck its village or the place where it was.
+fn Experience.is_of_needless_order(self) -> Bool {
+  self is :ignored_the_order | :queued_for_nothing | :fled_for_nothing | :lost_the_harvest
+    | :passed_over | :spared
+}
+
 pub data Memory { year: Int, experience: Experience, relief: Relief }
 
 fn Memory.trust_change(self) -> Int {
   usual = @experience.trust_change
   match @relief {
     :not_due => usual
-    :paid => if usual < 0 { -usual.abs().ceil_div(2) } else { usual }
+    :paid => {
+      softened = if usual < 0 { -usual.abs().ceil_div(2) } else { usual }
+      thankful = softened + full_thanks
+
+      // Thanks never quite make up for a needless order.
+      if @experience.is_of_needless_order() { min(thankful, -1) } else { thankful }
+    }
     :unpaid => usual - betrayal
   }
 }

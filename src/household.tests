@@ -172,12 +172,24 @@ fn effect_of(outlook: Outlook, seen: Aftermath, is_paid: Bool) -> (Int, Int) {
   (home.trust - first_trust, home.hardship_in(1))
 }
 
-test "relief halves hardship and a loss of trust, rounding up, and leaves a gain alone" {
-  expect effect_of(Outlook { ..pledge, warning: :watch }, nothing, is_paid: true) == (-3, 3)
-  expect effect_of(pledged_order, nothing, is_paid: true) == (-6, 5)
+test "relief halves hardship and a loss of trust, rounding up, and then earns 3 in thanks" {
+  expect effect_of(Outlook { ..pledge, warning: :watch }, nothing, is_paid: true) == (0, 3)
+  expect effect_of(pledged_order, nothing, is_paid: true) == (-3, 5)
   expect effect_of(Outlook { ..pledged_order, is_harvest: true }, nothing, is_paid: true)
-    == (-9, 10)
-  expect effect_of(pledged_order, disaster, is_paid: true) == (25, 5)
+    == (-6, 10)
+  expect effect_of(pledged_order, wave, is_paid: true) == (-2, 10)
+  expect effect_of(pledged_order, disaster, is_paid: true) == (28, 5)
+}
+
+test "thanks stop short of making up for an order, when the mountain erupts elsewhere" {
+  expect effect_of(pledged_order, elsewhere, is_paid: true) == (-1, 3)
+}
+
+test "a payment is thanked once, and not again in the next rumble" {
+  var home = after_a_pledge(pledged_order, nothing, is_paid: true)
+  expect home.trust == 67
+  home.live_through([order], nothing)
+  expect home.trust == 55
 }
 
 test "a broken pledge takes 15 off any change of trust, and eases no hardship" {
@@ -188,7 +200,7 @@ test "a broken pledge takes 15 off any change of trust, and eases no hardship" {
 
 test "the 15 comes off before trust is held to 100" {
   var home = after_a_pledge(pledged_order, disaster, is_paid: true)
-  expect home.trust == 95
+  expect home.trust == 98
   home.live_through([pledged_order], disaster)
   expect home.trust == 100
 }
@@ -202,6 +214,18 @@ test "a cheated household is owed if it leaves again, but even being paid doesn'
   home.live_through([], nothing)
   expect not home.wants_to_leave(pledge)
   expect after_a_pledge(pledged_order, nothing, is_paid: true).wants_to_leave(pledge)
+}
+
+test "a cheated household gives thanks too, and they're added before trust is held to 0" {
+  var home = after_a_pledge(pledged_order, nothing, is_paid: false), trusts = List<Int>()
+  for is_paid in [true, false, false, true] {
+    home.face_week(Outlook { ..pledged_order, shaking: :violent }, 100)
+    if is_paid and home.owed() > 0 { home.receive_relief() }
+    home.live_through([], nothing)
+    trusts.push(home.trust)
+  }
+
+  expect trusts == [40, 13, 0, 0]
 }
 
 // What someone who watched one household through a rumble would have seen.

@@ -106,7 +106,7 @@ test "the handbook gives the mountain's real thresholds" with scenarios {
 test "the help, the guide and the prompts cover the chest and pledges" with scenarios {
   with_program(() => {
     expect play("help\n").contains(each("spend 2 1 1 1", "  pledge VILLAGES", "unpledge VILLAGES"))
-    expect play("guide\n").contains("OWED a crown a head")
+    expect play("guide\n").contains(each("OWED a crown a head", "THANKS you with up to 3 points"))
     expect play("").contains("BOATS [CHEST]") and play("\n").contains("pledge or unpledge VILLAGES")
   })
 }

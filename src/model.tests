@@ -160,6 +160,15 @@ fn end_rumble(edit homes: List<Home>, year: Int, eruption: Eruption?, chest: Int
     var hardship: Int = experience.hardship, change = experience.trust_change
     if is_paid { hardship -= hardship / 2 }
     if is_paid and change < 0 { change += -change / 2 }
+    if is_paid {
+      // It gives its thanks a point at a time, for as long as a needless order still costs trust.
+      is_struck = eruption is some(blast) and home.family.village.danger(blast) > 0
+      must_lose = home.heard.has(:evacuate) and not is_struck
+      for _ in 0..3 {
+        if not must_lose or change + 1 < 0 { change += 1 }
+      }
+    }
+
     if is_cheated { change -= 15 }
     past = home.past + [Lived { year, experience, hardship }]
     is_worn_out = past.sum(lived => lived.hardship) > home.family.roots + 20

@@ -1,5 +1,6 @@
 // The chest and pledges as a player meets them, with the owner's worked cases.
 import ./game { Game }
+import ./household { Relief }
 import ./session
 import ./villages { Village }
 
@@ -188,8 +189,38 @@ fn trust_after(seed: u64, lines: Str, village: Village) -> Int? {
 test trust_after {
   7, "next; evacuate d; pledge d; next", :dunmere                          => 56
   7, "next; evacuate d; next", :dunmere                                    => 60
-  10, "spend 1 1 1 1; next; watch c; p c; next; next", :cinderfold         => 67
-  10, "spend 3 3 3 1; next; evacuate c; pledge c; next; next", :cinderfold => 55
+  10, "spend 1 1 1 1; next; watch c; p c; next; next", :cinderfold         => 68
+  10, "spend 3 3 3 1; next; evacuate c; pledge c; next; next", :cinderfold => 56
+  10, "spend 1 1 1 1; next; evacuate e; pledge e; next; next", :eelhaven   => 66
+}
+
+// The trust of each household whose latest rumble ended with this relief.
+fn trusts_of(game: Game, relief: Relief) -> List<Int> {
+  game.island.households
+    .filter(it => it.memories.last()?.relief == some(relief))
+    .map(it => Int(it.trust))
+}
+
+test "thanks touch neither the chest nor the taxes" {
+  var game = Game(10)
+  expect enter(edit game, "spend 1 1 1 1; next; evacuate e; pledge e; next")
+    .contains("Eelhaven sends 59")
+  expect_payout(edit game, "next", "116 crowns to 27 households", "none", 34)
+  expect enter(edit game, "chronicle").contains("57 left Eelhaven")
+  expect game.island.taxes(2) == 576
+}
+
+test "thanks make up for leaving on a watch" {
+  var game = Game(10)
+  _ = enter(edit game, "spend 1 1 1 1; next; watch c; pledge c; next; next")
+  expect trusts_of(game, :paid) == List.filled(13, 70)
+}
+
+test "the paid give thanks, and their unpaid neighbors don't" {
+  var game = Game(10)
+  _ = enter(edit game, "spend 3 3 3 1; next; evacuate c; pledge c; next; next")
+  expect trusts_of(game, :paid) == List.filled(10, 64)
+  expect trusts_of(game, :unpaid) == List.filled(6, 37)
 }
 
 test "the cheated don't believe the next pledge, and their neighbors do" {
