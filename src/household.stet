@@ -45,6 +45,11 @@ pub data Alarm {
   relief: Relief = :not_due,
 }
 
+// The warning that it judges the mayor by. Setting out under a pledge alone counts as a watch.
+fn Alarm.judged_warning(self) -> Warning {
+  if @highest is :calm and @relief is not :not_due { :watch } else { @highest }
+}
+
 // The things about a household that never change. `roots` is how hard it is to move, and `stake`
 // is how much harder at harvest time.
 pub data Family { name: Text, village: Village, members: Members, roots: Percent, stake: Percent }
@@ -237,7 +242,7 @@ fn Household.experience(self, seen: Aftermath) -> Experience {
 
 fn Household.experience_of_disaster(self) -> Experience {
   if @place is not :home {
-    return match @alarm.highest {
+    return match @alarm.judged_warning() {
       :calm => :unwarned
       :watch => :forewarned
       :evacuate => :saved
@@ -250,7 +255,7 @@ fn Household.experience_of_disaster(self) -> Experience {
 
 fn Household.experience_of_safety(self, seen: Aftermath) -> Experience {
   has_left = @place is not :home
-  match @alarm.highest {
+  match @alarm.judged_warning() {
     :calm => if has_left { :fled_unbidden } else { :left_in_peace }
     :watch => if has_left { :left_on_a_watch } else { :packed_for_nothing }
     :evacuate if seen.has_erupted => if has_left { :spared } else { :passed_over }
@@ -285,8 +290,10 @@ pub fn Household.look_back(edit self, year: Int, seen: Aftermath) {
     @trust >= old @trust
   }
 
-  // If its village is struck, a missing order costs trust, and one that got it away earns some.
-  claim if (old @alarm).highest is :calm and seen.is_village_struck {
+  // If its village is struck, silence costs trust, and an order that got it away earns some.
+  claim if (old @alarm).highest is :calm
+      and (old @alarm).relief is :not_due
+      and seen.is_village_struck {
     @trust < old @trust or @trust == 0
   }
 

@@ -193,7 +193,7 @@ test "a payment is thanked once, and not again in the next rumble" {
 }
 
 test "a broken pledge takes 15 off any change of trust, and eases no hardship" {
-  expect effect_of(pledge, nothing, is_paid: false) == (-12, 5)
+  expect effect_of(pledge, nothing, is_paid: false) == (-20, 5)
   expect effect_of(pledged_order, nothing, is_paid: false) == (-27, 10)
   expect effect_of(pledged_order, disaster, is_paid: false) == (10, 10)
 }
@@ -228,18 +228,46 @@ test "a cheated household gives thanks too, and they're added before trust is he
   expect trusts == [40, 13, 0, 0]
 }
 
+test "leaving on a pledge alone is judged just as leaving on a watch is" {
+  (seen, is_paid) = (each(nothing, elsewhere, wave, disaster), each(false, true))
+  unwarned = after_a_pledge(pledge, seen, is_paid)
+  expect unwarned == after_a_pledge(Outlook { ..pledge, warning: :watch }, seen, is_paid)
+}
+
+test "so it is by a cheated household, which only the shaking moved" {
+  var home = after_a_pledge(pledged_order, nothing, is_paid: false)
+  home.live_through([Outlook { ..pledge, shaking: :violent }], disaster)
+  expect home.memories[1].experience == :forewarned
+}
+
+test "a pledge is no warning to those who stay, who only queue, or who had already left" {
+  (seen, verdict) = each((nothing, Experience.left_in_peace), (disaster, Experience.unwarned))
+  expect experience_of(50, [pledge], seen) == verdict
+  expect experience_of(10, [pledge], seen, road_room: 0) == verdict
+
+  panic_week = Outlook { ..quiet_week, shaking: :violent }
+  expect experience_of(20, [panic_week, pledge], nothing) == :fled_unbidden
+}
+
+test "a pledge that didn't move a household leaves no mark on its later weeks" {
+  expect experience_of(75, [pledge, order], nothing) == :ignored_the_order
+  expect experience_of(20, [pledge, Outlook { ..quiet_week, shaking: :violent }], nothing)
+    == :fled_unbidden
+}
+
 // What someone who watched one household through a rumble would have seen.
 data Story {
   heard: List<Warning> = [],
   was_turned_back: Bool = false,
   has_left: Bool = false,
   has_left_harvest: Bool = false,
+  has_left_on_a_pledge: Bool = false,
   is_on_quay: Bool = false,
 }
 
 // Whether the household can truthfully say this of the rumble.
 fn Story.bears_out(self, experience: Experience, seen: Aftermath) -> Bool {
-  (was_ordered, was_watched) = (@heard.has(:evacuate), @heard.has(:watch))
+  (was_ordered, was_watched) = (@heard.has(:evacuate), @heard.has(:watch) or @has_left_on_a_pledge)
   (was_left_alone, never_tried) = (not was_ordered and not was_watched, not @was_turned_back)
   is_struck = seen.is_village_struck
   match experience {
@@ -261,7 +289,7 @@ fn Story.bears_out(self, experience: Experience, seen: Aftermath) -> Bool {
     } else {
       is_struck and @was_turned_back
     }
-    :unwarned => is_struck and @heard.last() != some(:evacuate)
+    :unwarned => is_struck and @heard.last() != some(:evacuate) and not @has_left_on_a_pledge
   }
 }
 
@@ -279,6 +307,7 @@ test "whatever a household goes through, it remembers only what really happened 
     story.was_turned_back = story.was_turned_back or (sets_out and not is_road_open)
     story.has_left = sets_out and is_road_open
     story.has_left_harvest = story.has_left and outlook.is_harvest
+    story.has_left_on_a_pledge = story.has_left and outlook.is_pledged
   }
 
   story.is_on_quay = story.has_left and not gets_a_seat

@@ -44,8 +44,9 @@ fn Home.is_moved_by(
 }
 
 fn Home.experience(self, eruption: Eruption?) -> Experience {
+  has_left_on_a_pledge = @owed > 0
   (was_ordered, was_watched, has_left) =
-    (@heard.has(:evacuate), @heard.has(:watch), @place != :home)
+    (@heard.has(:evacuate), @heard.has(:watch) or has_left_on_a_pledge, @place != :home)
   if eruption is some(blast) {
     if @place == :quay and villages.quay_danger(blast) > 0 { return :stranded }
     if @family.village.danger(blast) > 0 {

@@ -179,11 +179,16 @@ test second_years_taxes {
   10, "spend 1 1 1 1; next; evacuate a; pledge a; next; unpledge a; next" => 588
 }
 
+// The village's trust as that year's rumble ended, before any settlers came.
+fn trust_at_end(game: Game, year: Int, village: Village) -> Int? {
+  :ended(outcome) = (try game.chronicle.last_where(it => it.year == year)).event else return none
+  outcome.opinions.first_where(opinion => opinion.village == village)?.trust
+}
+
 fn trust_after(seed: u64, lines: Str, village: Village) -> Int? {
   var game = Game(seed)
   _ = enter(edit game, lines)
-  :ended(outcome) = (try game.chronicle.last_where(it => it.year == 1)).event else return none
-  outcome.opinions.first_where(opinion => opinion.village == village)?.trust
+  trust_at_end(game, 1, village)
 }
 
 test trust_after {
@@ -221,6 +226,33 @@ test "the paid give thanks, and their unpaid neighbors don't" {
   _ = enter(edit game, "spend 3 3 3 1; next; evacuate c; pledge c; next; next")
   expect trusts_of(game, :paid) == List.filled(10, 64)
   expect trusts_of(game, :unpaid) == List.filled(6, 37)
+}
+
+test "those who got away on a watch and a pledge give thanks" {
+  var game = Game(13)
+  _ = enter(edit game, "spend 1 1 1 1; {"next; ".repeat(8)}watch d e; pledge d e; next")
+  expect_payout(edit game, "next", "139 crowns to 33 households", "none", 320)
+  expect game.island.census().dead == 62
+  expect trust_at_end(game, 3, :dunmere) == 72 and trust_at_end(game, 3, :eelhaven) == 81
+}
+
+test "those who got away on a pledge alone were forewarned" {
+  var game = Game(13)
+  _ = enter(edit game, "spend 1 1 1 1; {"next; ".repeat(8)}pledge d e; next")
+  expect_payout(edit game, "next", "72 crowns to 16 households", "none", 387)
+  expect game.island.census().dead == 93 and game.island.taxes(4) == 420
+  expect trust_at_end(game, 3, :dunmere) == 57 and trust_at_end(game, 3, :eelhaven) == 71
+}
+
+test "paying people to leave for nothing buys no trust" {
+  var game = Game(20)
+  _ = enter(edit game, "spend 1 1 1 1; next; pledge all; next; next; next")
+  some(:rumbled(week)) =
+    game.chronicle.last_where(it => it.event is :rumbled(_))?.event else panic("it rumbled")
+  expect week.bulletin.week == 3 and week.responses.sum(it => it.departure.left) == 108
+  expect trusts_of(game, :paid) == List.filled(27, 70)
+  expect Set.of(trusts_of(game, :not_due)).keys() == [73]
+  expect Village.all.all(village => trust_at_end(game, 1, village) == 72)
 }
 
 test "the cheated don't believe the next pledge, and their neighbors do" {
