@@ -296,3 +296,12 @@ test "the verdict adds up every rumble's relief, and says that the other mayor g
   )
   expect told.contains("three works, and gave no warnings or pledges, it would have killed 281.")
 }
+
+test "a mayor who saves lives by pledges alone is no Sleeper, though the chronicle has no watch" {
+  var game = Game(15), told = ""
+  _ = enter(edit game, "spend 1 1 1 1")
+  while not game.is_over() { told = enter(edit game, "pledge all; next") }
+  expect told.contains("killed 136 people, and 0 left for good")
+  expect told.contains("it would have killed 253.") and told.contains("the Diligent")
+  expect told.contains("(calm, pledge all)") and not told.contains("watch all")
+}

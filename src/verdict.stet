@@ -32,7 +32,8 @@ table epithet(rescue: Rescue, has_cried_wolf: Bool) -> Title {
   _         | true  => :cried_wolf
 }
 
-// What the mayor said. A false alarm is a rumble that had an order and no eruption.
+// What the mayor said. A false alarm is a rumble that had an order and no eruption, and a pledge
+// that stood for a week counts as a watch.
 data Conduct { rumbles: Size = 0, false_alarms: Size = 0, has_warned: Bool = false }
 
 fn conduct_in(chronicle: [Entry]) -> Conduct {
@@ -40,7 +41,7 @@ fn conduct_in(chronicle: [Entry]) -> Conduct {
   for entry in chronicle {
     match entry.event {
       :rumbled(week) => for response in week.responses {
-        if response.warning is not :calm { conduct.has_warned = true }
+        if not response.is_unbidden() { conduct.has_warned = true }
         if response.warning is :evacuate { has_ordered = true }
       }
       :ended(outcome) => {

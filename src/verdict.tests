@@ -70,6 +70,30 @@ test "a false alarm is a rumble with an order in any week, and no eruption" (
   expect conduct_in(game.chronicle) == expected
 }
 
+test "a pledge that stood for a week counts as a watch, and one withdrawn sooner doesn't" (
+  seed: u64,
+  village: Village,
+  does_stand: Bool,
+) {
+  var pledged = Game(seed), watched = Game(seed)
+  while not pledged.is_over() {
+    if pledged.date.turn is :week(_) and not pledged.has_ever_pledged {
+      pledged.set_pledge(village, true)
+      if does_stand {
+        watched.set_warning(village, :watch)
+      } else {
+        pledged.set_pledge(village, false)
+      }
+    }
+
+    pledged.advance()
+    watched.advance()
+  }
+
+  expect conduct_in(pledged.chronicle) == conduct_in(watched.chronicle)
+  expect conduct_in(pledged.chronicle).has_warned == does_stand
+}
+
 test "the twin is the game that a silent mayor had reached" (seed: u64, turns: u8) {
   twin = unwarned_twin(term_of(seed, :evacuate, turns))
   expect twin.chronicle == term_of(seed, :calm, turns).chronicle
