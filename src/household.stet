@@ -194,6 +194,11 @@ pub fn Household.face_week(edit self, outlook: Outlook, road_room: Size) {
   claim (@alarm.highest is :evacuate)
     == (outlook.warning is :evacuate or (old @alarm).highest is :evacuate)
 
+  // A pledge isn't heard as a warning, and adds no force to a later order.
+  claim if outlook.warning is :calm {
+    @alarm.highest == (old @alarm).highest and @alarm.weeks_warned == 0
+  }
+
   // Only setting out under a pledge earns relief, which is a crown a head, or two at harvest.
   claim @owed()
     == if @place is :quay and outlook.is_pledged {
@@ -313,6 +318,24 @@ pub fn Household.look_back(edit self, year: Int, seen: Aftermath) {
     :unpaid => @trust <= usual_trust and @hardship_in(year) == usual.hardship
   }
 
+  // The paid give the full 3 in thanks, or as much as leaves a needless order costing a point. The
+  // cheated give none.
+  spec halved = max(usual.trust_change, usual.trust_change.floor_div(2))
+  spec is_needless = (old @alarm).highest is :evacuate and not seen.is_village_struck
+  spec thanks = if is_needless { min(3, -1 - halved) } else { 3 }
+  claim if (old @alarm).relief is :paid {
+    thanks > 0 and @trust == (old @trust + halved + thanks).clamp(0, 100)
+  }
+
+  claim if (old @alarm).relief is :unpaid {
+    @trust == (old @trust + usual.trust_change - 15).clamp(0, 100)
+  }
+
+  // The mayor can't buy trust by paying people to leave a village that was safe.
+  claim if (old @alarm).relief is :paid and @place is not :home and not seen.is_village_struck {
+    @trust <= old @trust
+  }
+
   // Those who set out or whose village was struck suffer hardship, and nobody else does.
   claim (@hardship_in(year) > 0) == (@place is not :home or seen.is_village_struck)
 
@@ -350,4 +373,14 @@ pub proof fn only_believers_heed_a_pledge(household: Household, outlook: Outlook
   claim if household.wants_to_leave(unpledged) { household.wants_to_leave(pledged) }
   claim household.believes_pledges()
     or household.wants_to_leave(pledged) == household.wants_to_leave(unpledged)
+}
+
+// One that set out on a pledge alone makes the same of a rumble as one beside it that left on a
+// watch, and never asks where the order was.
+pub proof fn a_pledge_taken_is_a_watch(pledged: Household, watched: Household, seen: Aftermath) {
+  require pledged.place is not :home and watched.place == pledged.place
+  require pledged.alarm.highest is :calm and pledged.alarm.relief is not :not_due
+  require watched.alarm.highest is :watch
+  claim pledged.experience(seen) == watched.experience(seen)
+  claim pledged.experience(seen) is not :unwarned
 }
