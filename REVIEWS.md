@@ -23,3 +23,22 @@ None of these counts as a bug, since each could be what you want.
 You have already settled these two as built, and both still happen:
 - A household that left before an order never hears it. Island 7: `next` 14 times, then `evacuate a b c; next; next; visit a`. Baptista had already left, loses 25 trust, and asks "Where was your order when it mattered?"
 - A line of 100 MB takes about a second, and 1 GB of memory.
+
+## 2027-01-07, a second look, at single households and at changing one's mind
+**No bug found.** The program is the same as in the review above, whose points still stand.
+
+### What I tried
+- 2,000 whole terms, played a line at a time against a separate model of every household. It checked who leaves, queues, sails, is paid and emigrates, the debts, the taxes, the trust, where each named family died, and what visited households say. Some terms emptied a village. Nothing disagreed. I wrote the model after reading the code, so it would share a misread rule.
+- 300 terms in which every warning, pledge and budget was first set wrongly, and then corrected twice over, in capitals and in a shuffled order, among questions and mistakes. Each ended with the same chronicle, revelation and verdict as the plain term.
+- The guide and NOTES.md against the rules as built, including how many villages each size of eruption strikes, worked out for all 360 bearings.
+- A real terminal: Ctrl-D on an empty and a half-typed line, Ctrl-C, a resize, stopping and resuming, and a whole term pasted at once.
+
+### For the owner to decide
+None of these counts as a bug, since each could be what you want. In the first three, the program has a rule that the guide and NOTES.md leave out.
+
+1. **Lifting an order makes those at home forget it, but only if they're then struck.** Island 13: `next` 8 times, then `evacuate d; next; watch d; next; visit d`. Greco heard the order and found the road full, yet loses 25 and asks "Where was your order when it mattered?" Under a standing order it loses 10, and says "We tried to go". NOTES.md says that such a household "counts as having tried to go for the rest of that rumble". Commit 1c38560 limits that to a standing order on purpose, so the note may be what needs changing.
+2. **One calm week wipes out the force of earlier warnings.** The guide says only that "each week of warning, up to three, adds force to an order". Island 22: `next; watch a; next; next; calm a; next; evacuate a; next`. 84 people try to leave Ashgrove, just as with no watch at all. With the calm week first and the two weeks of watch after it, 109 do. Should the guide say "in a row"?
+3. **A small eruption can kill on the quay.** The guide says that only the mainland is safe, but names just the wave of a large or great eruption as the quay's danger. The quay also shares Eelhaven's. Island 13: `next` 15 times, then `evacuate all; next`. A small eruption kills 6 there.
+4. **Leaving on a watch can cost more trust than leaving on a needless order.** Island 13: `next` 6 times, `watch a`, `next` 4 times, then `visit a`. The mountain erupts on another side, and a household that left falls from 76 to 71. With `evacuate a` instead, those who left fall only to 72.
+5. **Two short commands on one line are read as one.** Island 7: `next; e a, c b`, meant as "evacuate Ashgrove, calm Bellwater", evacuates Ashgrove, Bellwater and Cinderfold. The reply shows this before the week ends. With the commands in full, as in `evacuate a, watch b`, the line is refused.
+6. **A full road drops "with no word from you" from the news.** In point 2's last week, four unwarned villages send people to the quay. The news says that three had no word from the mayor, but not Cinderfold, whose road is full.
