@@ -1,17 +1,8 @@
 // The chest and pledges as a player meets them, with the owner's worked cases.
 import ./game { Game }
 import ./household { Relief }
-import ./session
+import ./playing { enter, trust_at_end }
 import ./villages { Village }
-
-// Types the lines, which semicolons separate. Returns the replies, with each run of spaces and
-// newlines as one space.
-fn enter(edit game: Game, lines: Str) -> Text {
-  var replies = ""
-  for line in lines.split(';') { replies.add(session.reply(edit game, line)) }
-  expect replies.lines().all(line => line.char_count() <= 80)
-  replies.words().list().join(" ")
-}
 
 // Expects these words in the news that the lines bring, and then in the chronicle.
 fn expect_payout(edit game: Game, lines: Str, paid: Str, unpaid: Str, left: Int) {
@@ -177,12 +168,6 @@ test second_years_taxes {
   10, "spend 1 1 1 1; next; watch c; p c; next; next"                     => 598
   10, "spend 3 3 3 1; next; evacuate c; pledge c; next; next"             => 569
   10, "spend 1 1 1 1; next; evacuate a; pledge a; next; unpledge a; next" => 588
-}
-
-// The village's trust as that year's rumble ended, before any settlers came.
-fn trust_at_end(game: Game, year: Int, village: Village) -> Int? {
-  :ended(outcome) = (try game.chronicle.last_where(it => it.year == year)).event else return none
-  outcome.opinions.first_where(opinion => opinion.village == village)?.trust
 }
 
 fn trust_after(seed: u64, lines: Str, village: Village) -> Int? {
