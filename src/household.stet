@@ -194,6 +194,9 @@ pub fn Household.face_week(edit self, outlook: Outlook, road_room: Size) {
   claim (@alarm.highest is :evacuate)
     == (outlook.warning is :evacuate or (old @alarm).highest is :evacuate)
 
+  // It remembers a full road for just as long, even if it gives up.
+  claim @alarm.has_queued == ((old @alarm).has_queued or @alarm.is_stuck)
+
   // A pledge isn't heard as a warning, and adds no force to a later order.
   claim if outlook.warning is :calm {
     @alarm.highest == (old @alarm).highest and @alarm.weeks_warned == 0
@@ -306,6 +309,11 @@ pub fn Household.look_back(edit self, year: Int, seen: Aftermath) {
     @trust > old @trust or @trust == 100
   }
 
+  // One that heard an order and found the road full never asks where the order was.
+  claim if (old @alarm).highest is :evacuate and (old @alarm).has_queued {
+    @memories.last() is some(latest) and latest.experience is not :unwarned
+  }
+
   // It stops believing pledges just when it has itself gone unpaid, and never starts again.
   claim @believes_pledges() == ((old self).believes_pledges() and (old self).owed() == 0)
 
@@ -373,6 +381,22 @@ pub proof fn only_believers_heed_a_pledge(household: Household, outlook: Outlook
   claim if household.wants_to_leave(unpledged) { household.wants_to_leave(pledged) }
   claim household.believes_pledges()
     or household.wants_to_leave(pledged) == household.wants_to_leave(unpledged)
+}
+
+// One that heard an order and found the road full judges the mayor as if the order had stood. If
+// it's at home when its village is struck, it's stranded, which costs 10.
+pub proof fn a_full_road_keeps_an_order_standing(
+  lifted: Household,
+  standing: Household,
+  seen: Aftermath,
+) {
+  require lifted.alarm.highest is :evacuate and lifted.alarm.has_queued
+  require standing.place == lifted.place
+  require standing.alarm == Alarm { ..lifted.alarm, latest: :evacuate }
+  claim lifted.experience(seen) == standing.experience(seen)
+  claim if lifted.place is :home and seen.is_village_struck {
+    lifted.experience(seen) is :stranded and lifted.experience(seen).trust_change == -10
+  }
 }
 
 // One that set out on a pledge alone makes the same of a rumble as one beside it that left on a

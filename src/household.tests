@@ -289,7 +289,10 @@ fn Story.bears_out(self, experience: Experience, seen: Aftermath) -> Bool {
     } else {
       is_struck and @was_turned_back
     }
-    :unwarned => is_struck and @heard.last() != some(:evacuate) and not @has_left_on_a_pledge
+    :unwarned => is_struck
+      and @heard.last() != some(:evacuate)
+      and not @has_left_on_a_pledge
+      and not (was_ordered and @was_turned_back)
   }
 }
 

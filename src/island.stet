@@ -46,10 +46,16 @@ pub type Island { pub readonly households: List<Household>, pub readonly enrolle
     every i, before in old @households { @households[i].alarm == before.alarm }
   }
 
-  // Until the rumble ends, nobody forgets an order.
+  // Until the rumble ends, nobody forgets an order or a full road.
   claim every method except [look_back] {
     every i, before in old @households {
       if before.alarm.highest is :evacuate { @households[i].alarm.highest is :evacuate }
+    }
+  }
+
+  claim every method except [look_back] {
+    every i, before in old @households {
+      if before.alarm.has_queued { @households[i].alarm.has_queued }
     }
   }
 
@@ -206,6 +212,14 @@ pub fn Island.warn(
     if before.family.village == village and before.place is :home {
       (@households[i].alarm.highest is :evacuate)
         == (warning is :evacuate or before.alarm.highest is :evacuate)
+    }
+  }
+
+  // Each one that finds the road full remembers that too.
+  claim every i, before in old @households {
+    if before.family.village == village and before.place is :home {
+      now = @households[i]
+      now.alarm.has_queued == (before.alarm.has_queued or now.alarm.is_stuck)
     }
   }
 

@@ -52,8 +52,9 @@ fn Home.experience(self, eruption: Eruption?) -> Experience {
     if @family.village.danger(blast) > 0 {
       if has_left and was_ordered { return :saved }
       if has_left and was_watched { return :forewarned }
-      if has_left or @heard.last() != some(:evacuate) { return :unwarned }
-      return if @weeks_queued > 0 { :stranded } else { :should_have_gone }
+      if has_left { return :unwarned }
+      if was_ordered and @weeks_queued > 0 { return :stranded }
+      return if @heard.last() == some(:evacuate) { :should_have_gone } else { :unwarned }
     }
 
     if was_ordered and has_left { return :spared }
