@@ -14,6 +14,7 @@
 8. A household judges my pledges only by how it was treated itself.
 9. Only a household that was itself paid gives thanks, once for each payment.
 10. The rules for pledges and thanks change no number in a term with no pledge.
+11. A household that heard my order and found the road full never asks where my order was.
 
 ## Other rules
 The in-game `guide` gives the rules that a player needs. These aren't in it.
@@ -24,6 +25,7 @@ The in-game `guide` gives the rules that a player needs. These aren't in it.
 - A household leaves, sails, dies or emigrates as a whole. There are no births or natural deaths, and two households of settlers arrive each year after the first.
 - A household that has left home doesn't hear later warnings, and doesn't turn back if its warning is lifted. So one that left ahead of an order judges the mayor as if there had been none.
 - A household that finds the road full counts as having tried to go for the rest of that rumble, even if it later gives up.
+- A household that's at home when its village is struck loses 10 if it heard an order in that rumble and found the road full in any week, even if the order was lifted. Otherwise it gains 15 if an order still stood, and loses 25 if none did.
 - Seats on the road and in the boats go in the register's order, in which the villages take turns and settlers come last.
 - An order is needless if nothing hit the household's village, however close the magma came. That's so even if the mountain erupts on another side, though it then costs much less trust.
 - A needless order lowers the urge to obey, but needn't show in the next evacuation. Trust stops at 0, a small loss may not delay anyone by a whole week, and the road is often the limit.

@@ -257,8 +257,8 @@ fn Household.experience_of_disaster(self) -> Experience {
     }
   }
 
-  if @alarm.latest is not :evacuate { return :unwarned }
-  if @alarm.has_queued { :stranded } else { :should_have_gone }
+  if @alarm.highest is :evacuate and @alarm.has_queued { return :stranded }
+  if @alarm.latest is :evacuate { :should_have_gone } else { :unwarned }
 }
 
 fn Household.experience_of_safety(self, seen: Aftermath) -> Experience {

@@ -28,7 +28,10 @@ test "so they do once it's lifted altogether" {
 test "those who never tried to go, or had no order, still ask where it was" {
   var game = Game(13)
   _ = enter(edit game, "{"next; ".repeat(6)}evacuate e; next; calm e; next; next; next; visit e")
-  expect survivors(game, :eelhaven, :stranded).map(it => it.trust) == [66, 66, 66, 66]
+  stranded = survivors(game, :eelhaven, :stranded)
+
+  // Two quiet rumbles had raised trust to 76, but this year's settlers still had 70.
+  expect stranded.map(it => (it.memories.size, it.trust)) == [(3, 66), (3, 66), (3, 66), (1, 60)]
   expect survivors(game, :eelhaven, :unwarned).map(it => it.trust) == [51, 51]
   expect trust_at_end(game, 3, :eelhaven) == 91 and trust_at_end(game, 3, :dunmere) == 51
 }
