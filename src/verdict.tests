@@ -1,4 +1,5 @@
 import ./budget { Shares }
+import ./playing { enter }
 import ./villages { Village }
 import ./household
 
@@ -106,6 +107,23 @@ test "silence, panic and resignation are each remembered for what they were" {
   expect write(term_of(7, :evacuate, 200)).contains("the Bell Ringer")
   expect write(term_of(1, :evacuate, 200)).contains("Cried Wolf")
   expect write(term_of(7, :calm, 2)).contains("You resigned in year 2")
+}
+
+// Types the lines, and then `next` to the end of the term. Returns the last reply.
+fn ending_after(seed: u64, lines: Str) -> Text {
+  var game = Game(seed), told = ""
+  _ = enter(edit game, lines)
+  while not game.is_over() { told = enter(edit game, "next") }
+  told
+}
+
+test "a mayor who gave the right order but saved few is the Well-Meaning, and not the Sleeper" {
+  spoke = ending_after(71, "{"next; ".repeat(13)}evacuate all")
+  expect spoke.contains("killed 263 people") and spoke.contains("it would have killed 372.")
+  expect spoke.contains("remembers you as the Well-Meaning, who spoke but saved too few.")
+
+  silent = ending_after(71, "next")
+  expect silent.contains("killed 372 people") and silent.contains("remembers you as the Sleeper")
 }
 
 test "a mayor who never spoke hasn't cried wolf, however many the mountain drove away" {
