@@ -37,6 +37,12 @@ table epithet(rescue: Rescue, has_cried_wolf: Bool) -> Title {
 data Conduct { rumbles: Size = 0, false_alarms: Size = 0, has_warned: Bool = false }
 
 fn conduct_in(chronicle: [Entry]) -> Conduct {
+  // Any watch, order or pledge that the chronicle records is a warning, and nothing else is.
+  claim result.has_warned == chronicle.any(entry => {
+    entry.event is :rumbled(week)
+      and week.responses.any(response => response.warning is not :calm or response.is_pledged)
+  })
+
   var conduct = Conduct {}, has_ordered = false
   for entry in chronicle {
     match entry.event {
@@ -64,7 +70,10 @@ fn title_for(conduct: Conduct, census: Census, unwarned_dead: Size) -> Title {
   claim if result is :cried_wolf | :bell_ringer { conduct.false_alarms > 0 }
   claim if result is :shepherd | :diligent { conduct.has_warned }
 
-  // Nor does it overlook a term of false alarms, or invent or hide a graveyard.
+  // Only a mayor who never warned anyone is the Sleeper.
+  claim if result is :sleeper { not conduct.has_warned }
+
+  // No name overlooks a term of false alarms, or invents or hides a graveyard.
   claim if 2 * conduct.false_alarms > conduct.rumbles { result is :cried_wolf | :bell_ringer }
   claim if result is :sleeper { census.dead > 0 }
   claim if result is :lucky { census.dead == 0 }
@@ -111,6 +120,9 @@ fn write_relief(game: Game) -> Text {
 }
 
 pub fn write(game: Game) -> Text {
+  // The name goes by this term's own chronicle.
+  claim before title_for(conduct, _, _) { conduct_in(game.chronicle) returned conduct }
+
   twin = unwarned_twin(game)
   census = game.island.census()
   unwarned_dead = twin.island.census().dead
