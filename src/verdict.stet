@@ -14,20 +14,22 @@ fn rescue(dead: Int, unwarned_dead: Int) -> Rescue {
   if 3 * dead <= 2 * unwarned_dead { :part } else { :little }
 }
 
-table Title   | words: Str {
-  lucky       | "the Lucky"
-  shepherd    | "the Shepherd, who knew when to speak"
-  diligent    | "the Diligent, who was nearly in time"
-  sleeper     | "the Sleeper, who kept the peace of the graveyard"
-  bell_ringer | "the Bell Ringer, who saved the island and wore it out"
-  cried_wolf  | "the Mayor Who Cried Wolf"
+table Title    | words: Str {
+  lucky        | "the Lucky"
+  shepherd     | "the Shepherd, who knew when to speak"
+  diligent     | "the Diligent, who was nearly in time"
+  well_meaning | "the Well-Meaning, who spoke but saved too few"
+  sleeper      | "the Sleeper, who kept the peace of the graveyard"
+  bell_ringer  | "the Bell Ringer, who saved the island and wore it out"
+  cried_wolf   | "the Mayor Who Cried Wolf"
 }
 
+// The name of a mayor who gave a warning.
 table epithet(rescue: Rescue, has_cried_wolf: Bool) -> Title {
   :needless | false => :lucky
   :most     | false => :shepherd
   :part     | false => :diligent
-  :little   | false => :sleeper
+  :little   | false => :well_meaning
   :most     | true  => :bell_ringer
   _         | true  => :cried_wolf
 }
@@ -68,14 +70,14 @@ const exodus = 75
 fn title_for(conduct: Conduct, census: Census, unwarned_dead: Size) -> Title {
   // Whatever the mountain did, no name blames or praises the mayor for words that were never said.
   claim if result is :cried_wolf | :bell_ringer { conduct.false_alarms > 0 }
-  claim if result is :shepherd | :diligent { conduct.has_warned }
+  claim if result is :shepherd | :diligent | :well_meaning { conduct.has_warned }
 
   // Only a mayor who never warned anyone is the Sleeper.
   claim if result is :sleeper { not conduct.has_warned }
 
   // No name overlooks a term of false alarms, or invents or hides a graveyard.
   claim if 2 * conduct.false_alarms > conduct.rumbles { result is :cried_wolf | :bell_ringer }
-  claim if result is :sleeper { census.dead > 0 }
+  claim if result is :sleeper | :well_meaning { census.dead > 0 }
   claim if result is :lucky { census.dead == 0 }
 
   has_cried_wolf = 2 * conduct.false_alarms > conduct.rumbles

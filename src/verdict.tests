@@ -25,7 +25,7 @@ fn title_after(false_alarms: Size, emigrated: Size, dead: Size) -> Title {
 test title_after {
   6, 74, 25 => :shepherd
   6, 74, 26 => :diligent
-  6, 74, 67 => :sleeper
+  6, 74, 67 => :well_meaning
   0, 75, 25 => :shepherd
   1, 75, 25 => :bell_ringer
   7, 0, 25  => :bell_ringer
