@@ -240,6 +240,29 @@ test "paying people to leave for nothing buys no trust" {
   expect Village.all.all(village => trust_at_end(game, 1, village) == 72)
 }
 
+const cool_head = "\"The mayor kept a cool head.\""
+const grievance = "\"You promised relief, and some of us got none.\""
+
+test "a village that was cheated says so in the news, beside each village's trust" {
+  var game = Game(20)
+  told = enter(edit game, "next; pledge a; next; next; next")
+  expect told.contains("crowns to 6 households.")
+  expect told.contains(
+    "Ashgrove trust 68 {grievance} Bellwater trust 73 {cool_head} Cinderfold trust 73 {cool_head} "
+      + "Dunmere trust 73 {cool_head} Eelhaven trust 73 {cool_head}"
+  )
+}
+
+test "the news gives each village's trust after a payment too, and one line if none was owed" {
+  var game = Game(20), unpledged = Game(20)
+  told = enter(edit game, "spend 1 1 1 1; next; pledge all; next; next; next")
+  expect told.contains("to 27 households. Unpaid: none.") and not told.contains("The villages say")
+  expect told.contains(Village.all.map(it => "{it.title} trust 72 {cool_head}").join(" "))
+
+  quiet = enter(edit unpledged, "spend 1 1 1 1; next; next; next; next")
+  expect quiet.contains("The villages say: {cool_head}") and not quiet.contains("Ashgrove trust")
+}
+
 test "the cheated don't believe the next pledge, and their neighbors do" {
   var game = Game(7)
   _ = enter(edit game, "next; evacuate d; pledge d; next; next; next; watch d; pledge d")
