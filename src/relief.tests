@@ -1,6 +1,8 @@
 // The chest and pledges as a player meets them, with the owner's worked cases.
+import ./budget { Shares }
 import ./game { Game }
-import ./household { Relief }
+import ./household { Relief, Warning }
+import ./news
 import ./playing { enter, trust_at_end }
 import ./villages { Village }
 
@@ -261,6 +263,74 @@ test "the news gives each village's trust after a payment too, and one line if n
 
   quiet = enter(edit unpledged, "spend 1 1 1 1; next; next; next; next")
   expect quiet.contains("The villages say: {cool_head}") and not quiet.contains("Ashgrove trust")
+}
+
+test "a village speaks for a cheated household that has just left for good, but only that year" {
+  var game = Game(374)
+  _ = enter(edit game, "{"pledge c; next; ".repeat(43)}pledge c")
+  told = enter(edit game, "next")
+  expect told.contains("Unpaid: 7 crowns to 1 household.")
+  expect told.contains("Gone for good: 7 people, of the families Machado of Cinderfold.")
+  expect told.contains("{grievance} Dunmere trust") and told.count(grievance) == 1
+  expect not told.contains("Ashgrove trust")  // Nobody lives there.
+
+  var later = ""
+  while game.date.year < 15 { later = enter(edit game, "next") }
+  expect later.contains("The villages say: {cool_head}")
+}
+
+// Expects the news of the year's rumble to end with what the register says of each village.
+fn expect_true_opinions(told: Str, game: Game, year: Int) {
+  var rows = List<Text>(), is_all_peace = true, was_anyone_owed = false
+  for village in Village.all {
+    // This takes in those who have just emigrated, and leaves out the next year's settlers.
+    reliefs = game.island.households_of(village)
+      .filter_map(it => it.memories.first_where(memory => memory.year == year)?.relief)
+    if reliefs.has(:paid) or reliefs.has(:unpaid) { was_anyone_owed = true }
+    trust = trust_at_end(game, year, village) else continue
+    usual = "\"{news.saying(game.island.mood_in(village) else panic("it's inhabited"))}\""
+    if usual != cool_head { is_all_peace = false }
+    words = if usual == cool_head and reliefs.has(:unpaid) { "{grievance}" } else { usual }
+    rows.push("{village.title} trust {trust} {words}")
+  }
+
+  is_one_line = is_all_peace and not was_anyone_owed and not rows.is_empty()
+  expect told.contains("The villages say: {cool_head}") == is_one_line
+  expect is_one_line or told.contains(rows.join(" "))
+  expect told.count(grievance) == rows.count(row => row.contains(grievance))
+}
+
+// What the mayor says to each village in one week. The weeks are used in turn, again and again.
+data Week { warnings: [Warning; 5], pledges: [Bool; 5] }
+type Weeks = List<Week> where it.size > 0
+
+fn Game.hear(edit self, week: Week) {
+  for village in Village.all {
+    @set_warning(village, week.warnings[Int(village)])
+    @set_pledge(village, week.pledges[Int(village)])
+  }
+}
+
+test "after every rumble, each village's news is true to how its own households were treated" (
+  seed: u64,
+  shares: Shares,
+  weeks: Weeks,
+) {
+  // With no warnings, most households stay at home, and would praise the mayor.
+  is_silent = each(false, true)
+  var game = Game(seed), turns = 0
+  game.set_shares(shares)
+  while not game.is_over() {
+    (year, is_rumbling) = (game.date.year, game.date.turn is :week(_))
+    week = weeks[turns % weeks.size]
+    if is_rumbling {
+      game.hear(if is_silent { Week { ..week, warnings: [:calm; 5] } } else { week })
+    }
+
+    told = enter(edit game, "next")
+    if is_rumbling and game.date.turn is not :week(_) { expect_true_opinions(told, game, year) }
+    turns += 1
+  }
 }
 
 test "the cheated don't believe the next pledge, and their neighbors do" {
