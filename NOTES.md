@@ -39,6 +39,8 @@ The in-game `guide` gives the rules that a player needs. These aren't in it.
 - A paid household's thanks add 3 to its change of trust, after any halving and before trust is held within 0 to 100, whatever it was owed and even if it was once cheated. After a needless order they stop short, so that it still loses at least 1.
 - An unpaid household has its usual hardship, and 15 taken off its usual change of trust, before trust is held within 0 to 100.
 - The news and the chronicle report on relief after each rumble, unless nobody was owed and the chest is empty.
+- After a rumble, the news gives each inhabited village a row, with its trust and what most of its households say. One line stands for them all only if nobody was paid or went unpaid, and every village says that the mayor kept a cool head.
+- A village never says that the mayor kept a cool head if one of its own households went unpaid in that rumble, even one that then emigrated. Where it would have, it says "You promised relief, and some of us got none."
 - A visited household names every year in which it was paid or cheated, however long ago.
 - Taxes are a crown a head. Last year's upheaval cuts a household's tax by a quarter, by half or to nothing, but only if it left home or its village was struck. Relief halves the hardship behind that cut.
 - The verdict compares the deaths with those of the same years under equal shares for the three works, with no chest, warnings or pledges.

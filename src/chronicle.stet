@@ -27,8 +27,9 @@ pub data WeekRecord {
   left_on_quay: Size,
 }
 
-// What most of a village's households made of a rumble, and their average trust afterward.
-pub data Opinion { village: Village, experience: Experience, trust: Int }
+// What most of a village's households made of a rumble, and their average trust afterward. It
+// was cheated if any of them went unpaid, even one that then emigrated.
+pub data Opinion { village: Village, experience: Experience, trust: Int, was_cheated: Bool }
 
 // How a rumble ended.
 pub data Outcome {

@@ -485,7 +485,7 @@ fn Game.end_rumble(edit self) {
   @island.look_back(@date.year, eruption)
   emigrants = @island.stand_down()
   crossings_home = @island.bring_home(boats.fleet(@worth.boats))
-  opinions = Village.all.filter_map(village => opinion_in(@island, village))
+  opinions = Village.all.filter_map(village => opinion_in(@island, village, @date.year))
   @chronicle.push(Entry {
     year: @date.year,
     event: :ended(Outcome { eruption, losses, relief, emigrants, crossings_home, opinions }),
@@ -495,8 +495,13 @@ fn Game.end_rumble(edit self) {
   @pledges = no_pledges()
 }
 
-fn opinion_in(island: Island, village: Village) -> Opinion? {
-  Opinion { village, experience: try island.mood_in(village), trust: try island.trust_in(village) }
+fn opinion_in(island: Island, village: Village, year: Int) -> Opinion? {
+  Opinion {
+    village,
+    experience: try island.mood_in(village),
+    trust: try island.trust_in(village),
+    was_cheated: island.households_of(village).any(household => household.went_unpaid_in(year)),
+  }
 }
 
 fn Game.end_year(edit self) {

@@ -358,6 +358,10 @@ pub fn Household.hardship_in(self, year: Int) -> Hardship {
   memory.hardship()
 }
 
+pub fn Household.went_unpaid_in(self, year: Int) -> Bool {
+  @memories.any(memory => memory.year == year and memory.relief is :unpaid)
+}
+
 // Whether it would rather stay on the mainland than come back and go through it all again.
 pub fn Household.has_had_enough(self) -> Bool {
   @memories.sum(memory => memory.hardship()) > @family.roots + 20

@@ -343,6 +343,8 @@ fn Debts.add(edit self, crowns: Size) {
 // How one rumble's debts were settled, and what was then left in the chest.
 pub data Payout { paid: Debts = Debts {}, unpaid: Debts = Debts {}, left: Size }
 
+pub fn Payout.was_anyone_owed(self) -> Bool { @paid.households + @unpaid.households > 0 }
+
 // Goes down the register, and pays each debt in full if what's left in the chest covers it.
 pub fn Island.pay_relief(edit self, chest: Size) -> Payout {
   // Every crown that leaves the chest cancels a crown of debt, and the rest of the debt is unpaid.

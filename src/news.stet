@@ -79,7 +79,7 @@ fn tell_outcome(outcome: Outcome) -> Text {
   }
 
   if emigration(outcome.emigrants) is some(sentence) { text.add(paragraph(sentence)) }
-  text + tell_opinions(outcome.opinions)
+  text + tell_opinions(outcome.opinions, outcome.relief)
 }
 
 const plume = `
@@ -120,7 +120,7 @@ pub fn deaths(losses: [Loss]) -> List<Text> {
 
 // There's nothing to tell if nobody was owed and the chest is empty.
 pub fn relief(payout: Payout) -> Text? {
-  if payout.paid.households + payout.unpaid.households == 0 {
+  if not payout.was_anyone_owed() {
     if payout.left == 0 { return none }
     return "No relief is owed, and the chest keeps its {crowns(payout.left)}."
   }
@@ -159,18 +159,23 @@ pub table saying(experience: Experience) -> Str {
   :unwarned           => "Where was your order when it mattered?"
 }
 
-fn tell_opinions(opinions: [Opinion]) -> Text {
+fn words_of(opinion: Opinion) -> Str {
+  if opinion.was_cheated and opinion.experience is :left_in_peace {
+    return "You promised relief, and some of us got none."
+  }
+
+  saying(opinion.experience)
+}
+
+fn tell_opinions(opinions: [Opinion], payout: Payout) -> Text {
   if opinions.is_empty() { return "" }
-  if opinions.all(opinion => opinion.experience is :left_in_peace) {
+  if not payout.was_anyone_owed()
+      and opinions.all(opinion => opinion.experience is :left_in_peace) {
     return "The villages say: \"{saying(:left_in_peace)}\"\n"
   }
 
   rows = opinions.map(opinion => {
-    row: List<Text> = [
-      opinion.village.title,
-      "trust {opinion.trust}",
-      "\"{saying(opinion.experience)}\"",
-    ]
+    row: List<Text> = [opinion.village.title, "trust {opinion.trust}", "\"{words_of(opinion)}\""]
     row
   })
 

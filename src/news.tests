@@ -82,7 +82,9 @@ test "an eruption's news tells of the dead, the returned and the emigrated" {
     relief: Payout { left: 0 },
     emigrants: [family("Lima", :dunmere, 2)],
     crossings_home: some_crossings(),
-    opinions: [Opinion { village: :ashgrove, experience: :unwarned, trust: 45 }],
+    opinions: [
+      Opinion { village: :ashgrove, experience: :unwarned, trust: 45, was_cheated: false },
+    ],
   }))
 
   expect told.lines().last_items(8) == [
