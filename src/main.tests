@@ -31,6 +31,13 @@ test "the end of the input is a resignation, and nothing is read after one" with
   with_program(() => { expect play("\n") == play("\nresign\nhelp\n") })
 }
 
+test "the end of the input hides no debts" with scenarios {
+  with_program(() => {
+    output = run_command("--seed 10", input: "next\nevacuate all\npledge all\nnext\n").stdout
+    expect output.contains("chest. You resigned owing 209 crowns.\n\n")
+  })
+}
+
 test "a bad seed is refused" with scenarios {
   with_program(() => {
     expect run_command(each("--seed x", "--seed -1")).exit_code == 2

@@ -359,6 +359,18 @@ test "the verdict accounts for the chest, if the mayor ever used it or pledged" 
   expect account_after(each("next; evacuate a; next; next", "next; unpledge a")) is none
 }
 
+test "the verdict says what a mayor resigned owing, even if the chest could have paid it" {
+  var broke = Game(10), solvent = Game(10), clear = Game(10)
+  expect enter(edit broke, "next; evacuate all; pledge all; next; resign").contains(
+    "You paid 0 crowns in relief, let 0 crowns go unpaid, and left 0 crowns in the chest. "
+      + "You resigned owing 209 crowns. You resigned in year 1"
+  )
+  expect enter(edit solvent, "spend 1 1 1 1; next; evacuate e; pledge e; next; resign")
+    .contains("left 150 crowns in the chest. You resigned owing 59 crowns.")
+  expect enter(edit clear, "spend 1 1 1 1; next; evacuate e; pledge e; resign")
+    .contains("left 150 crowns in the chest. You resigned in year 1")
+}
+
 test "the verdict adds up every rumble's relief, and says that the other mayor gave none" {
   var game = Game(7), told = ""
   _ = enter(edit game, "spend 3 3 3 1")
