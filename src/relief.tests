@@ -138,16 +138,19 @@ test "a short chest pays as many as it can" {
   expect enter(edit game, "chronicle").contains("25 left Cinderfold")
 }
 
+fn lapsed_debts(game: Game) -> Int {
+  game.island.households
+    .filter(it => it.place is :dead and it.alarm.relief is :unpaid)
+    .sum(it => it.family.relief_for_leaving(it.alarm.has_left_harvest))
+}
+
 test "after an eruption, only the living are paid" {
   var game = Game(13)
   _ = enter(edit game, "spend 1 1 1 1; {"next; ".repeat(8)}evacuate all; pledge all; next")
   expect game.chest == 459
   expect_payout(edit game, "next", "369 crowns to 85 households", "none", 90)
   expect game.island.census().dead == 117 and game.island.taxes(4) == 396
-  lapsed = game.island.households
-    .filter(it => it.place is :dead and it.alarm.relief is :unpaid)
-    .sum(it => it.family.relief_for_leaving(it.alarm.has_left_harvest))
-  expect 369 + lapsed == 473
+  expect 369 + lapsed_debts(game) == 473
 }
 
 test "a resignation settles nothing" {
@@ -369,6 +372,46 @@ test "the verdict says what a mayor resigned owing, even if the chest could have
     .contains("left 150 crowns in the chest. You resigned owing 59 crowns.")
   expect enter(edit clear, "spend 1 1 1 1; next; evacuate e; pledge e; resign")
     .contains("left 150 crowns in the chest. You resigned in year 1")
+}
+
+// All the relief that has been earned, going by the chronicle's departures, less what has lapsed.
+fn earned_by_the_living(game: Game) -> Int {
+  var earned = 0
+  for entry in game.chronicle {
+    :rumbled(week) = entry.event else continue
+    for response in week.responses.filter(it => it.is_pledged) {
+      rate = if response.village.harvest == week.bulletin.season { 2 } else { 1 }
+      earned += rate * response.departure.left
+    }
+  }
+
+  earned - lapsed_debts(game)
+}
+
+// The sum that follows these words, or 0 if they aren't there.
+fn figure_after(told: Str, words: Str) -> Int {
+  rest = told.cut_text(words).1 else return 0
+  rest.cut(' ').0.replace(",", "").to_int() else panic("a sum follows")
+}
+
+test "however a term ends, the verdict tells of every crown that the living earned" (
+  seed: u64,
+  shares: Shares,
+  weeks: Weeks,
+) {
+  last_turn = each(2, 3, 9, 30, 200)
+  var game = Game(seed), told = ""
+  game.set_shares(shares)
+  for turn in 0..last_turn {
+    if game.date.turn is :week(_) { game.hear(weeks[turn % weeks.size]) }
+    if not game.is_over() { told = enter(edit game, "next") }
+  }
+
+  if not game.is_over() { told = enter(edit game, "resign") }
+  (paid, unpaid) = (figure_after(told, "You paid "), figure_after(told, "in relief, let "))
+  owing = figure_after(told, "in the chest. You resigned owing ")
+  expect paid + unpaid + owing == earned_by_the_living(game)
+  expect told.contains("resigned owing") == (owing > 0)
 }
 
 test "the verdict adds up every rumble's relief, and says that the other mayor gave none" {
