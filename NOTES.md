@@ -44,7 +44,7 @@ The in-game `guide` gives the rules that a player needs. These aren't in it.
 - A visited household names every year in which it was paid or cheated, however long ago.
 - Taxes are a crown a head. Last year's upheaval cuts a household's tax by a quarter, by half or to nothing, but only if it left home or its village was struck. Relief halves the hardship behind that cut.
 - The verdict compares the deaths with those of the same years under equal shares for the three works, with no chest, warnings or pledges.
-- The verdict reports on relief if a council ever put a crown in the chest, or the mayor ever pledged, even if no week passed under that pledge. Debts that lapsed, or that stood at a resignation, count as neither paid nor unpaid.
+- The verdict reports on relief if a council ever put a crown in the chest, or the mayor ever pledged, even if no week passed under that pledge. Debts that lapsed, or that stood at a resignation, count as neither paid nor unpaid. If anything is owed when the mayor resigns or the input ends, the report ends by saying how much, even if the chest could have paid.
 - The mayor has cried wolf after false alarms in more than half of the rumbles, or after any if 75 people or more have emigrated. A false alarm here is a rumble with an order and no eruption.
 - A mayor who never warned anyone is the Sleeper, or the Lucky if nobody died. One who warned and didn't cry wolf is the Well-Meaning if the deaths are more than two thirds of the other mayor's. For the name, a watch, an order or a pledge is a warning once it has stood for a week, though the chronicle shows what was really said.
 - The chronicle reveals the truth when the term ends or the mayor resigns. After a resignation in a rumble, it reveals the rest of that rumble, and nothing of later years.

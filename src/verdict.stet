@@ -115,9 +115,13 @@ fn write_relief(game: Game) -> Text {
 
   paid = payouts.sum(payout => payout.paid.crowns)
   unpaid = payouts.sum(payout => payout.unpaid.crowns)
+
+  // Only a resignation in a rumble leaves anything owed.
+  owed = game.island.owed()
+  owing = if owed > 0 { " You resigned owing {crowns(owed)}." } else { "" }
   "\n" + paragraph(
     "You paid {crowns(paid)} in relief, let {crowns(unpaid)} go unpaid, and left "
-      + "{crowns(game.chest)} in the chest."
+      + "{crowns(game.chest)} in the chest.{owing}"
   )
 }
 
