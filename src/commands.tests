@@ -1,3 +1,6 @@
+import ./game { Game }
+import ./playing { enter }
+
 test parse {
   ""                     => :next
   " \t"                  => :next
@@ -28,4 +31,20 @@ test "a mistake is named" {
   expect parse(each("spend 0 0 0", "spend 0 0 0 0")) fails :no_shares
   expect parse(each("evacuate", "evacuate a pompeii", "evacuate al")) fails :bad_villages
   expect parse(each("pledge", "pledge d x", "unpledge")) fails :bad_villages
+}
+
+const no_commas = "Write shares without commas, as in \"spend 1000 500 500\"."
+
+test "a share with a comma in it is refused, and changes nothing" {
+  line = each("spend 1,000 500 500", "spend 1,500 1 1", "spend 1,000,000 1 1", "spend 100,200,300")
+  var game = Game(10)
+  expect enter(edit game, line).starts_with("{no_commas} > spend")
+  expect game == Game(10)
+  expect enter(edit game, "look").contains(each("instruments 1 199", "roads 1 199", "boats 1 200"))
+}
+
+test "other commas still separate shares" {
+  var game = Game(10)
+  told = enter(edit game, each("spend 2,1,1", "spend 2, 1, 1", "spend 1000, 500, 500"))
+  expect told.contains(each(" 299 depth", " 149 room", " 150 4 boats"))
 }
