@@ -48,3 +48,39 @@ test "other commas still separate shares" {
   told = enter(edit game, each("spend 2,1,1", "spend 2, 1, 1", "spend 1000, 500, 500"))
   expect told.contains(each(" 299 depth", " 149 room", " 150 4 boats"))
 }
+
+// What the line is taken to mean, or the complaint about it.
+fn hearing_of(line: Str) -> Text { "{parse(line) catch mistake { return "{mistake.message}" }}" }
+
+test "shares that are written as the game writes sums are never misread" (shares: Shares) {
+  numbers: List<Int> = [shares.instruments, shares.roads, shares.boats, shares.chest]
+  line = "spend {numbers.map(number => number.with_commas()).join(each(" ", ", "))}"
+  expect hearing_of(line)
+    == if numbers.all(number => number < 1000) { "{Command.spend(shares)}" } else { "{no_commas}" }
+}
+
+table Word   | text: Str  | ends_in_a_digit: Bool | starts_with_three: Bool {
+  nothing    | ""         | false                 | false
+  one        | "1"        | true                  | false
+  two        | "00"       | true                  | false
+  three      | "000"      | true                  | true
+  huge       | "12345678" | true                  | true
+  negative   | "-500"     | true                  | false
+  two_then   | "50x0"     | true                  | false
+  three_then | "500é"     | false                 | true
+}
+
+test "just a comma that could be inside a number is refused, and any other is a space" (
+  words: List<(Word, Bool)>,
+) {
+  var line = each("spend ", "S,"), could_be_inside = false
+  for at, (word, has_comma) in words {
+    line.add("{word.text}{if has_comma { "," } else { " " }}")
+    if has_comma and word.ends_in_a_digit and words.get(at + 1) is some((next, _)) {
+      if next.starts_with_three { could_be_inside = true }
+    }
+  }
+
+  expect (hearing_of(line) == no_commas) == could_be_inside
+  expect could_be_inside or hearing_of(line) == hearing_of(line.replace(",", " "))
+}
