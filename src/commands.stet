@@ -20,6 +20,7 @@ pub table Mistake | message: Str {
   unknown_command | "I don't know that command. Type \"help\" for the list."
   extra_words     | "That command takes nothing after it."
   bad_shares      | "Give three shares, as in \"spend 2 1 1\", or add a fourth for the chest."
+  comma_in_share  | "Write shares without commas, as in \"spend 1000 500 500\"."
   huge_share      | "Shares are only proportions. Keep each one to a million or less."
   no_shares       | "The taxes have to go somewhere. Make at least one share more than 0."
   bad_villages    | "Name some villages, by their first letters if you like, or say \"all\"."
@@ -54,6 +55,7 @@ pub fn parse(line: Str) -> Command {
     Verb.all.first_where(verb => verb.name.starts_with(first)) else fail Mistake.unknown_command
   match verb {
     :next => alone(:next, rest)
+    :spend if has_comma_in_a_number(line) => fail Mistake.comma_in_share
     :spend => :spend(parse_shares(rest))
     :calm => :warn(:calm, parse_villages(rest))
     :watch => :warn(:watch, parse_villages(rest))
@@ -72,6 +74,19 @@ pub fn parse(line: Str) -> Command {
 fn alone(take command: Command, rest: [Str]) -> Command {
   if not rest.is_empty() { fail Mistake.extra_words }
   command
+}
+
+// Commas separate words, so "1,000" would otherwise be read as two shares.
+fn has_comma_in_a_number(line: [u8]) -> Bool {
+  for at in 1..line.size - 3 {
+    if line[at] == ','
+        and line[at - 1].is_digit()
+        and line[at + 1..at + 4].all(it => it.is_digit()) {
+      return true
+    }
+  }
+
+  false
 }
 
 fn parse_shares(words: [Str]) -> Shares {

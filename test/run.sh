@@ -48,3 +48,5 @@ expect_text flood '--seed 7'
 expect_text huge 'Ashgrove: evacuate.'
 { printf '\npledge '; yes a | head -n 1000000 | tr '\n' ' '; echo; } | "$PROGRAM" --seed 7 > huge
 expect_text huge 'Relief is pledged to Ashgrove.'
+{ printf 'spend '; yes 1, | head -n 1000000 | tr -d '\n'; echo 000; } | "$PROGRAM" --seed 7 > huge
+expect_text huge 'Write shares without commas'
