@@ -1,4 +1,5 @@
 import ./budget { Shares }
+import ./handbook
 import ./household { Warning }
 import ./instruments { Estimate }
 
@@ -56,6 +57,15 @@ test "a week's screen has this rumble's bulletins, and each village as it stands
       )
     }
   })
+}
+
+test "a harvest is named by one of its fruit, though the guide speaks of many" {
+  (seed, title, harvest) =
+    each((u64(13), "Dunmere", " olive harvest"), (22, "Ashgrove", " grape harvest"))
+  var game = Game(seed)
+  game.advance()
+  expect rows_of(current(game)).any(row => row.starts_with(title) and row.ends_with(harvest))
+  expect handbook.guide().contains(each("olives, in winter", "grapes, in autumn"))
 }
 
 test "the council gets what its budget promised" (
