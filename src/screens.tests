@@ -34,6 +34,14 @@ test "a week's screen has each reading under its own heading, with its own margi
   ]
 }
 
+table harvest_of(village: Village) -> Str {
+  :ashgrove   => "grape harvest"
+  :bellwater  => "barley harvest"
+  :cinderfold => "wool harvest"
+  :dunmere    => "olive harvest"
+  :eelhaven   => "herring harvest"
+}
+
 test "a week's screen has this rumble's bulletins, and each village as it stands" (
   seed: u64,
   shares: Shares,
@@ -50,7 +58,7 @@ test "a week's screen has this rumble's bulletins, and each village as it stands
     for village in Village.all {
       count = game.island.census_of(village)
       trust = game.island.trust_in(village).map(trust => "{trust}") else "-"
-      harvest = if village.harvest == latest.season { " {village.crop} harvest" } else { "" }
+      harvest = if village.harvest == latest.season { " {harvest_of(village)}" } else { "" }
       expect rows.has(
         "{village.title} {direction(village.bearing)} {warnings[Int(village)]} {trust} "
           + "{count.home} {count.quay} {count.mainland} {village.road_capacity(game.worth.roads)}{harvest}"
