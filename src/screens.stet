@@ -120,7 +120,7 @@ fn villages_table(game: Game, bulletin: Bulletin) -> Text {
       "{census.quay}",
       "{census.mainland}",
       "{village.road_capacity(game.worth.roads)}",
-      if village.harvest == bulletin.season { "{village.crop} harvest" } else { "" },
+      if village.harvest == bulletin.season { village.harvest_name } else { "" },
     ])
   }
 

@@ -6,12 +6,12 @@ pub type Percent = Int where 0 <= it <= 100
 // `shelter` grows with the distance from the crater. `road` is how much the road to the quay
 // carries, as a percentage of an ordinary one.
 pub table Village | title: Str | bearing: Bearing | shelter: Size | road: Size | crop: Str
-    | harvest: Season {
-  ashgrove   | "Ashgrove"   | 0   | 0  | 75  | "grapes"  | :autumn
-  bellwater  | "Bellwater"  | 75  | 20 | 110 | "barley"  | :summer
-  cinderfold | "Cinderfold" | 285 | 10 | 85  | "wool"    | :spring
-  dunmere    | "Dunmere"    | 220 | 25 | 100 | "olives"  | :winter
-  eelhaven   | "Eelhaven"   | 145 | 40 | 200 | "herring" | :summer
+    | harvest_name: Str | harvest: Season {
+  ashgrove   | "Ashgrove"   | 0   | 0  | 75  | "grapes"  | "grape harvest"   | :autumn
+  bellwater  | "Bellwater"  | 75  | 20 | 110 | "barley"  | "barley harvest"  | :summer
+  cinderfold | "Cinderfold" | 285 | 10 | 85  | "wool"    | "wool harvest"    | :spring
+  dunmere    | "Dunmere"    | 220 | 25 | 100 | "olives"  | "olive harvest"   | :winter
+  eelhaven   | "Eelhaven"   | 145 | 40 | 200 | "herring" | "herring harvest" | :summer
 }
 
 // How many people can get from the village to the quay in a week.
