@@ -1,12 +1,12 @@
 # Notes
 
 ## Open questions
-- Should thanks ever outweigh a needless order? A paid household that was ordered out, and spared by an eruption on another side, loses just 2 before thanks, so the full 3 would make that a gain. Here rule 3 wins: it gives 1, and loses 1. The alternative is to make an exception to rule 3, and let it gain 1.
+None.
 
 ## Rules that must always hold
 1. Nothing that I do as mayor changes what the volcano does, or when.
 2. A reading is the hidden state plus noise, and is never further from the truth than its stated margin. I don't see the truth until my term is over.
-3. Each needless evacuation makes the households that lived through it slower to obey the next. A needless order costs trust, paid or not.
+3. Each needless evacuation makes the households that lived through it slower to obey the next. A needless order costs trust, paid or not, so thanks never outweigh it.
 4. Households judge me only on what they've lived through: not on what was underground, on another village's warning, or on anything before they came.
 5. Every islander is accounted for. Nobody vanishes, is counted twice or comes back from the dead, and the chronicle's numbers are the real ones.
 6. No boat carries more than its capacity, and nobody crosses the water without one.
@@ -25,10 +25,13 @@ The in-game `guide` gives the rules that a player needs. These aren't in it.
 - Warnings and pledges can only be set during a rumble, and shares only at the council. A mistaken command doesn't use up the turn, and a line of nothing but commas is one.
 - A household leaves, sails, dies or emigrates as a whole. There are no births or natural deaths, and two households of settlers arrive each year after the first.
 - A household that has left home doesn't hear later warnings, and doesn't turn back if its warning is lifted. So one that left ahead of an order judges the mayor as if there had been none.
+- Only weeks of warning in a row add force to an order. One calm week wipes out the force of earlier warnings.
 - A household that finds the road full counts as having tried to go for the rest of that rumble, even if it later gives up.
 - A household that's at home when its village is struck loses 10 if it heard an order in that rumble and found the road full in any week, even if the order was lifted. Otherwise it gains 15 if an order still stood, and loses 25 if none did.
 - Seats on the road and in the boats go in the register's order, in which the villages take turns and settlers come last.
-- An order is needless if nothing hit the household's village, however close the magma came. That's so even if the mountain erupts on another side, though it then costs much less trust.
+- An order is needless if nothing hit the household's village, however close the magma came. That's so even if the mountain erupts on another side, though it then costs much less trust, except on a struck quay.
+- The quay shares Eelhaven's danger, so even a small eruption that strikes Eelhaven can kill there. Its danger is the greater of Eelhaven's and the wave's.
+- A household that survives on a struck quay loses 10 trust, before any relief is counted, whatever it was told and even if its village is spared.
 - A needless order lowers the urge to obey, but needn't show in the next evacuation. Trust stops at 0, a small loss may not delay anyone by a whole week, and the road is often the limit.
 - A harvest is only lost to an order that's followed by no eruption. Any other leaving at harvest costs no more than in another season.
 - A household at home that believes its village's pledge has 15 more urge to leave that week, whatever the chest holds.
