@@ -49,6 +49,13 @@ test "other commas still separate shares" {
   expect told.contains(each(" 299 depth", " 149 room", " 150 4 boats"))
 }
 
+test "a comma doesn't start a second command" {
+  var game = Game(7)
+  expect enter(edit game, "next; e a, c b").contains(
+    "Ashgrove: evacuate. Bellwater: evacuate. Cinderfold: evacuate. Dunmere: calm. Eelhaven: calm."
+  )
+}
+
 // What the line is taken to mean, or the complaint about it.
 fn hearing_of(line: Str) -> Text { "{parse(line) catch mistake { return "{mistake.message}" }}" }
 

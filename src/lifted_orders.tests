@@ -1,4 +1,4 @@
-// How households judge an order that was lifted before the eruption, with the owner's worked cases.
+// What comes of lifting an order or a watch, with the owner's worked cases.
 import ./game { Game }
 import ./household { Experience, Household }
 import ./playing { enter, trust_at_end }
@@ -34,4 +34,17 @@ test "those who never tried to go, or had no order, still ask where it was" {
   expect stranded.map(it => (it.memories.size, it.trust)) == [(3, 66), (3, 66), (3, 66), (1, 60)]
   expect survivors(game, :eelhaven, :unwarned).map(it => it.trust) == [51, 51]
   expect trust_at_end(game, 3, :eelhaven) == 91 and trust_at_end(game, 3, :dunmere) == 51
+}
+
+test "one calm week wipes out the force of the watch before it" {
+  (lead_in, stuck) = each(
+    ("next; watch a; next; next; calm a; next", 60),
+    ("next; next; next; next", 60),
+    ("next; next; watch a; next; next", 85),
+  )
+
+  var game = Game(22)
+  _ = enter(edit game, lead_in)
+  expect enter(edit game, "evacuate a; next")
+    .contains("Ashgrove sends 24 people to the quay. The road is too full for {stuck} more.")
 }

@@ -109,11 +109,11 @@ test "silence, panic and resignation are each remembered for what they were" {
   expect write(term_of(7, :calm, 2)).contains("You resigned in year 2")
 }
 
-// Types the lines, and then `next` to the end of the term. Returns the last reply.
-fn ending_after(seed: u64, lines: Str) -> Text {
+// Types the lines, and then `each_turn` to the end of the term. Returns the last reply.
+fn ending_after(seed: u64, lines: Str, each_turn: Str = "next") -> Text {
   var game = Game(seed), told = ""
   _ = enter(edit game, lines)
-  while not game.is_over() { told = enter(edit game, "next") }
+  while not game.is_over() { told = enter(edit game, each_turn) }
   told
 }
 
@@ -124,6 +124,34 @@ test "a mayor who gave the right order but saved few is the Well-Meaning, and no
 
   silent = ending_after(71, "next")
   expect silent.contains("killed 372 people") and silent.contains("remembers you as the Sleeper")
+}
+
+test "an order and a pledge that nobody heard leave the Sleeper, with a report on relief" {
+  told = ending_after(71, "{"next; ".repeat(13)}evacuate all; pledge all; calm all; unpledge all")
+  expect told.contains("killed 372 people") and told.contains("remembers you as the Sleeper")
+  expect told.contains(
+    "You paid 0 crowns in relief, let 0 crowns go unpaid, and left 0 crowns in the chest."
+  )
+}
+
+test "if the mountain strikes no village, the mayor is the Lucky, unless for crying wolf" {
+  (each_turn, emigrated, name) = each(
+    ("next", 0, "the Lucky"),
+    ("watch all; next", 0, "the Lucky"),
+    ("evacuate all; next", 77, "the Mayor Who Cried Wolf"),
+  )
+
+  told = ending_after(335, "next", each_turn)
+  expect told.count("ERUPTION") == 1 and told.contains("struck no village.")
+  expect told.contains("killed 0 people, and {emigrated} left for good.")
+  expect told.contains("remembers you as {name}.")
+}
+
+test "one false alarm is crying wolf, if enough people leave for good" {
+  told = ending_after(425, "next; evacuate a")
+  expect told.contains("killed 648 people, and 84 left for good.")
+  expect told.contains("it would have killed 645.")
+  expect told.contains("remembers you as the Mayor Who Cried Wolf.")
 }
 
 test "a mayor who never spoke hasn't cried wolf, however many the mountain drove away" {
