@@ -1,22 +1,4 @@
-import ./budget { Shares }
-import ./game { Game }
-
-fn squeezed(text: Str) -> Text { text.words().list().join(" ") }
-
-// Plays a term the same way throughout, or just its first turns.
-fn term_of(seed: u64, shares: Shares, warnings: [Warning; 5], turns: Int) -> Game {
-  var game = Game(seed)
-  game.set_shares(shares)
-  for _ in 0..turns {
-    if game.date.turn is :week(_) {
-      for village in Village.all { game.set_warning(village, warnings[Int(village)]) }
-    }
-
-    if not game.is_over() { game.advance() }
-  }
-
-  game
-}
+import ./playing { Decision, play, silence, squeezed }
 
 // The numbers that a reader should find for the entry, in order and in their own words.
 fn facts_of(entry: Entry) -> List<Text> {
@@ -61,10 +43,9 @@ fn facts_of(entry: Entry) -> List<Text> {
 
 test "the written chronicle has every number that was recorded, in order" (
   seed: u64,
-  shares: Shares,
-  warnings: [Warning; 5],
+  decision: Decision,
 ) {
-  game = term_of(seed, shares, warnings, 200)
+  game = play(seed, [decision])
   var rest = squeezed(write(game.chronicle, game.island))
   for fact in game.chronicle.flat_map(entry => facts_of(entry)) {
     (_, after) = rest.cut_text(fact)
@@ -82,11 +63,10 @@ fn numbers_for(households: [household.Household]) -> Text {
 
 test "the written census counts each household in its own village and place" (
   seed: u64,
-  shares: Shares,
-  warnings: [Warning; 5],
+  decision: Decision,
   turns: u8,
 ) {
-  island = copy term_of(seed, shares, warnings, turns % 60).island
+  island = copy play(seed, [decision], turns % 60).island
   var expected = "Trust Home Quay Away Emigrated Dead Total"
   for village in Village.all {
     households = island.households.filter(it => it.family.village == village)
@@ -104,7 +84,7 @@ test "the written census counts each household in its own village and place" (
 }
 
 fn orders_for(warnings: [Warning; 5]) -> Text {
-  game = term_of(7, Shares { instruments: 1, roads: 1, boats: 1 }, warnings, 2)
+  game = play(7, [Decision { ..silence, warnings }], turns: 2)
   :rumbled(week) = game.chronicle[2].event else panic("island 7 rumbles in its first year")
   orders(week)
 }

@@ -1,28 +1,4 @@
-// One decision, whichever kind of turn it lands on.
-data Decision { shares: Shares, warnings: [Warning; 5] }
-
-fn Game.decide(edit self, decision: Decision) {
-  if @date.turn is :council {
-    @set_shares(decision.shares)
-  } else {
-    for village in Village.all { @set_warning(village, decision.warnings[Int(village)]) }
-  }
-
-  @advance()
-}
-
-// Plays a whole term, going through the decisions again and again.
-fn play(seed: u64, first: Decision, rest: [Decision], after_each: fn(Game)) -> Game {
-  decisions = [first] + rest
-  var game = Game(seed), turns = 0
-  while not game.is_over() {
-    game.decide(decisions[turns % decisions.size])
-    after_each(game)
-    turns += 1
-  }
-
-  game
-}
+import ./playing { Decision, Decisions, equal_shares, play, play_by, silence }
 
 // All that the chronicle says about the mountain, apart from the instruments' readings.
 fn mountain_in(game: Game) -> List<Text> {
@@ -34,26 +10,13 @@ fn mountain_in(game: Game) -> List<Text> {
   })
 }
 
-fn silent_term(seed: u64) -> Game {
-  var game = Game(seed)
-  while not game.is_over() { game.advance() }
-  game
+test "the mountain does the same whatever the mayor does" (seed: u64, decisions: Decisions) {
+  expect mountain_in(play(seed, decisions)) == mountain_in(play(seed, [silence]))
 }
 
-test "the mountain does the same whatever the mayor does" (
-  seed: u64,
-  first: Decision,
-  rest: List<Decision>,
-) {
-  expect mountain_in(play(seed, first, rest, _ => {})) == mountain_in(silent_term(seed))
-}
-
-test "after every turn, the register agrees with the chronicle" (
-  seed: u64,
-  first: Decision,
-  rest: List<Decision>,
-) {
-  _ = play(seed, first, rest, game => {
+test "after every turn, the register agrees with the chronicle" (seed: u64, decisions: Decisions) {
+  _ = play_by(seed, decisions, (edit game) => {
+    game.advance()
     var counted = island.Census {}
     for entry in game.chronicle {
       match entry.event {
@@ -87,15 +50,15 @@ test "after every turn, the register agrees with the chronicle" (
 }
 
 test "a term has a council in each of its years, and only then is the truth told" (seed: u64) {
-  var game = Game(seed), councils = List<Int>()
-  while not game.is_over() {
+  var councils = List<Int>()
+  ended = play_by(seed, [silence], (edit game) => {
     expect game.revelation() is none
     if game.date.turn is :council { councils.push(game.date.year) }
     game.advance()
-  }
+  })
 
   expect councils == List.filled_by(15, index => index + 1)
-  expect game.revelation() == Volcano(seed)
+  expect ended.revelation() == Volcano(seed)
 }
 
 test "warnings stand from week to week, and are lifted when the rumble ends" {
@@ -132,17 +95,13 @@ fn warning_by(style: Style, bulletins: [Bulletin], village: Village) -> Warning 
   }
 }
 
-const equal_shares = Shares { instruments: 1, roads: 1, boats: 1 }
-
 // Totals over the same forty islands.
 data Toll { dead: Int = 0, emigrated: Int = 0 }
 
 fn toll_of(style: Style, shares: Shares = equal_shares) -> Toll {
   var toll = Toll {}
   for seed in 0..40 {
-    var game = Game(u64(seed))
-    game.set_shares(shares)
-    while not game.is_over() {
+    ended = play_by(u64(seed), [Decision { ..silence, shares }], (edit game) => {
       bulletins = game.bulletins()
       if not bulletins.is_empty() {
         for village in Village.all {
@@ -151,10 +110,10 @@ fn toll_of(style: Style, shares: Shares = equal_shares) -> Toll {
       }
 
       game.advance()
-    }
+    })
 
-    toll.dead += game.island.census().dead
-    toll.emigrated += game.island.census().emigrated
+    toll.dead += ended.island.census().dead
+    toll.emigrated += ended.island.census().emigrated
   }
 
   toll
@@ -185,7 +144,8 @@ test "each week goes by the mayor's warnings, and by the works that were paid fo
   seed: u64,
   decision: Decision,
 ) {
-  _ = play(seed, decision, [], game => {
+  _ = play_by(seed, [decision], (edit game) => {
+    game.advance()
     if game.chronicle.last()?.event is some(:rumbled(week)) {
       expect week.crossings.map(trip => trip.boat) == boats.fleet(game.worth.boats)
       expect week.responses.map(response => response.warning) == decision.warnings[..]
@@ -198,10 +158,10 @@ test "each week goes by the mayor's warnings, and by the works that were paid fo
 
 test "the works gain every crown that the chronicle says was spent" (
   seed: u64,
-  first: Decision,
-  rest: List<Decision>,
+  decisions: Decisions,
 ) {
-  _ = play(seed, first, rest, game => {
+  _ = play_by(seed, decisions, (edit game) => {
+    game.advance()
     var instruments = 200, roads = 200, boats = 200
     for entry in game.chronicle {
       :spent(spent) = entry.event else continue
@@ -229,7 +189,8 @@ test "all the taxes can go to any one work" {
 
 test "people come home in the boats that were paid for" (seed: u64, decision: Decision) {
   var worth_in = Map<Int, Size>()
-  game = play(seed, decision, [], game => {
+  game = play_by(seed, [decision], (edit game) => {
+    game.advance()
     if game.date.turn is :week(_) { worth_in[game.date.year] = game.worth.boats }
   })
 
@@ -298,11 +259,11 @@ fn newly_in(
 
 test "each entry names the villages and the families that it really happened to" (
   seed: u64,
-  first: Decision,
-  rest: List<Decision>,
+  decisions: Decisions,
 ) {
-  var previous = Game(seed)
-  _ = play(seed, first, rest, game => {
+  _ = play_by(seed, decisions, (edit game) => {
+    previous = copy game
+    game.advance()
     (before, after) = (copy previous.island.households, game.island.households)
     for entry in game.chronicle[previous.chronicle.size..] {
       expect entry.year
@@ -325,7 +286,5 @@ test "each entry names the villages and the families that it really happened to"
         :founded(_) | :spent(_) | :slept => {}
       }
     }
-
-    previous = game
   })
 }

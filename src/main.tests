@@ -1,10 +1,11 @@
 // These tests run the real main on a simulated machine.
 import server/scenarios { run_command }
+import ./playing { squeezed }
 
 fn with_program(scene: fn()) { scenarios.run(main, autostart: false, scene) }
 
 // Returns what's printed for these lines of input, on an island whose first year has a rumble.
-fn play(input: Str) -> Text {
+fn output_of(input: Str) -> Text {
   result = run_command("--seed 7", input: input)
   expect result.exit_code == 0 and result.stderr == ""
   result.stdout
@@ -12,23 +13,23 @@ fn play(input: Str) -> Text {
 
 test "the budget can be changed at the council, and the warnings in a rumble" with scenarios {
   with_program(() => {
-    expect play("spend 0 0 1\n").contains("8 boats, to carry 166 a week")
-    expect play("\nevacuate a c\n")
+    expect output_of("spend 0 0 1\n").contains("8 boats, to carry 166 a week")
+    expect output_of("\nevacuate a c\n")
       .contains("Ashgrove: evacuate. Bellwater: calm. Cinderfold: evacuate.")
-    expect play("evacuate all\n").contains("the budget comes first")
-    expect play("\nspend 1 1 1\n").contains("already spent")
+    expect output_of("evacuate all\n").contains("the budget comes first")
+    expect output_of("\nspend 1 1 1\n").contains("already spent")
   })
 }
 
 test "a mistake doesn't use up the turn" with scenarios {
   with_program(() => {
-    output = play("dance\nspend 0 0 0\n")
+    output = output_of("dance\nspend 0 0 0\n")
     expect output.contains("I don't know that command") and not output.contains("week 1")
   })
 }
 
 test "the end of the input is a resignation, and nothing is read after one" with scenarios {
-  with_program(() => { expect play("\n") == play("\nresign\nhelp\n") })
+  with_program(() => { expect output_of("\n") == output_of("\nresign\nhelp\n") })
 }
 
 test "the end of the input hides no debts" with scenarios {
@@ -46,7 +47,7 @@ test "a bad seed is refused" with scenarios {
 
 test "a false alarm is reported, along with what it cost in trust" with scenarios {
   with_program(() => {
-    output = play("\nevacuate dunmere\n\n")
+    output = output_of("\nevacuate dunmere\n\n")
     expect output.contains("Dunmere sends 33 people to the quay. The road is too full for 66 more.")
     expect output.contains("The boats take 33 people: Patience 33/50.")
     expect output.contains("The boats bring 33 people home, in 1 boatload.")
@@ -65,7 +66,7 @@ test "a village that queued doesn't say that it stayed put, once its order is li
 
 test "the chronicle records who left and who came back, and accounts for everyone" with scenarios {
   with_program(() => {
-    output = play("\nevacuate dunmere\nwatch a b\n\n")
+    output = output_of("\nevacuate dunmere\nwatch a b\n\n")
     expect output.contains("""
       Year 1
         The mayor took office over 599 people.
@@ -80,14 +81,14 @@ test "the chronicle records who left and who came back, and accounts for everyon
 
 test "the truth is told once, after the last chronicle" with scenarios {
   with_program(() => {
-    parts = play("\n\nchronicle\n").split_text("=== The chronicle").list()
+    parts = output_of("\n\nchronicle\n").split_text("=== The chronicle").list()
     expect parts.map(part => part.contains("What was really happening")) == [false, false, true]
   })
 }
 
 test "a silent mayor with another toll than the verdict's is told why" with scenarios {
   with_program(() => {
-    output = play("spend 1 0 0" + "\n".repeat(200)).words().list().join(" ")
+    output = squeezed(output_of("spend 1 0 0" + "\n".repeat(200)))
     expect output.contains("the mountain killed 277 people")
     expect output.contains(
       "shared the taxes equally and gave no warnings, it would have killed 281."
@@ -105,15 +106,18 @@ test "a random island can be played again by its number" with scenarios {
 
 test "the handbook gives the mountain's real thresholds" with scenarios {
   with_program(() => {
-    output = play("guide\n")
+    output = output_of("guide\n")
     expect output.contains("25 m a week") and output.contains("below 30")
   })
 }
 
 test "the help, the guide and the prompts cover the chest and pledges" with scenarios {
   with_program(() => {
-    expect play("help\n").contains(each("spend 2 1 1 1", "  pledge VILLAGES", "unpledge VILLAGES"))
-    expect play("guide\n").contains(each("OWED a crown a head", "THANKS you with up to 3 points"))
-    expect play("").contains("BOATS [CHEST]") and play("\n").contains("pledge or unpledge VILLAGES")
+    expect output_of("help\n")
+      .contains(each("spend 2 1 1 1", "  pledge VILLAGES", "unpledge VILLAGES"))
+    expect output_of("guide\n")
+      .contains(each("OWED a crown a head", "THANKS you with up to 3 points"))
+    expect output_of("").contains("BOATS [CHEST]")
+      and output_of("\n").contains("pledge or unpledge VILLAGES")
   })
 }

@@ -1,15 +1,77 @@
-// Helpers for tests that play the game as a player does.
+// How the tests play a term: by a list of decisions, or by typing as a player does.
+// model.tests plays its own, in step with the model.
+import ./budget { Shares }
 import ./game { Game }
+import ./household { Warning }
 import ./session
 import ./villages { Village }
 
-// Types the lines, which semicolons separate. Returns the replies, with each run of spaces and
-// newlines as one space.
+pub const equal_shares = Shares { instruments: 1, roads: 1, boats: 1 }
+
+// One decision, whichever kind of turn it lands on. Only a council takes the shares.
+pub data Decision { shares: Shares, warnings: [Warning; 5], pledges: [Bool; 5] }
+pub type Decisions = List<Decision> where it.size > 0
+
+// Equal shares, and this warning for every village, with no pledge.
+pub fn warn_all(warning: Warning) -> Decision {
+  Decision { shares: equal_shares, warnings: [warning; 5], pledges: [false; 5] }
+}
+
+pub const silence = warn_all(:calm)
+pub const whole_term = Int.max_value()
+
+// Plays a term, or just its first turns, going through the decisions again and again.
+pub fn play(seed: u64, decisions: [Decision], turns: Int = whole_term) -> Game {
+  play_by(seed, decisions, turns, (edit game) => game.advance())
+}
+
+// The same, for a test that looks at each turn. `take_turn` gets the game with the decision set,
+// and has to advance it.
+pub fn play_by(
+  seed: u64,
+  decisions: [Decision],
+  turns: Int = whole_term,
+  take_turn: fn(edit Game),
+) -> Game {
+  var game = Game(seed)
+  for turn in 0..turns {
+    if game.is_over() { break }
+    decide(edit game, decisions[turn % decisions.size])
+    date = copy game.date
+    take_turn(edit game)
+    expect game.date != date
+  }
+
+  game
+}
+
+fn decide(edit game: Game, decision: Decision) {
+  if game.date.turn is :council {
+    game.set_shares(decision.shares)
+  } else {
+    for village in Village.all {
+      game.set_warning(village, decision.warnings[Int(village)])
+      game.set_pledge(village, decision.pledges[Int(village)])
+    }
+  }
+}
+
+// The text, with each run of spaces and newlines as one space.
+pub fn squeezed(text: Str) -> Text { text.words().list().join(" ") }
+
+// Types the lines, which semicolons separate. Returns the replies, squeezed.
 pub fn enter(edit game: Game, lines: Str) -> Text {
   var replies = ""
   for line in lines.split(';') { replies.add(session.reply(edit game, line)) }
   expect replies.lines().all(line => line.char_count() <= 80)
-  replies.words().list().join(" ")
+  squeezed(replies)
+}
+
+// Types the lines again and again until the term is over. Returns the last replies.
+pub fn enter_to_the_end(edit game: Game, lines: Str) -> Text {
+  var told = ""
+  while not game.is_over() { told = enter(edit game, lines) }
+  told
 }
 
 // The village's trust as that year's rumble ended, before any settlers came.

@@ -1,9 +1,8 @@
 // The chest and pledges as a player meets them, with the owner's worked cases.
-import ./budget { Shares }
 import ./game { Game }
-import ./household { Relief, Warning }
+import ./household { Relief }
 import ./news
-import ./playing { enter, trust_at_end }
+import ./playing { Decision, Decisions, enter, enter_to_the_end, play_by, trust_at_end, whole_term }
 import ./villages { Village }
 
 // Expects these words in the news that the lines bring, and then in the chronicle.
@@ -303,37 +302,17 @@ fn expect_true_opinions(told: Str, game: Game, year: Int) {
   expect told.count(grievance) == rows.count(row => row.contains(grievance))
 }
 
-// What the mayor says to each village in one week. The weeks are used in turn, again and again.
-data Week { warnings: [Warning; 5], pledges: [Bool; 5] }
-type Weeks = List<Week> where it.size > 0
-
-fn Game.hear(edit self, week: Week) {
-  for village in Village.all {
-    @set_warning(village, week.warnings[Int(village)])
-    @set_pledge(village, week.pledges[Int(village)])
-  }
-}
-
 test "after every rumble, each village's news is true to how its own households were treated" (
   seed: u64,
-  shares: Shares,
-  weeks: Weeks,
+  decisions: Decisions,
 ) {
   // With no warnings, most households stay at home, and would praise the mayor.
-  is_silent = each(false, true)
-  var game = Game(seed), turns = 0
-  game.set_shares(shares)
-  while not game.is_over() {
+  unwarned = decisions.map(decision => Decision { ..decision, warnings: [:calm; 5] })
+  _ = play_by(seed, each(decisions, unwarned), (edit game) => {
     (year, is_rumbling) = (game.date.year, game.date.turn is :week(_))
-    week = weeks[turns % weeks.size]
-    if is_rumbling {
-      game.hear(if is_silent { Week { ..week, warnings: [:calm; 5] } } else { week })
-    }
-
     told = enter(edit game, "next")
     if is_rumbling and game.date.turn is not :week(_) { expect_true_opinions(told, game, year) }
-    turns += 1
-  }
+  })
 }
 
 test "the cheated don't believe the next pledge, and their neighbors do" {
@@ -396,17 +375,11 @@ fn figure_after(told: Str, words: Str) -> Int {
 
 test "however a term ends, the verdict tells of every crown that the living earned" (
   seed: u64,
-  shares: Shares,
-  weeks: Weeks,
+  decisions: Decisions,
 ) {
-  last_turn = each(2, 3, 9, 30, 200)
-  var game = Game(seed), told = ""
-  game.set_shares(shares)
-  for turn in 0..last_turn {
-    if game.date.turn is :week(_) { game.hear(weeks[turn % weeks.size]) }
-    if not game.is_over() { told = enter(edit game, "next") }
-  }
-
+  turns = each(2, 3, 9, 30, whole_term)
+  var told = ""
+  var game = play_by(seed, decisions, turns, (edit played) => { told = enter(edit played, "next") })
   if not game.is_over() { told = enter(edit game, "resign") }
   (paid, unpaid) = (figure_after(told, "You paid "), figure_after(told, "in relief, let "))
   owing = figure_after(told, "in the chest. You resigned owing ")
@@ -415,9 +388,9 @@ test "however a term ends, the verdict tells of every crown that the living earn
 }
 
 test "the verdict adds up every rumble's relief, and says that the other mayor gave none" {
-  var game = Game(7), told = ""
+  var game = Game(7)
   _ = enter(edit game, "spend 3 3 3 1")
-  while not game.is_over() { told = enter(edit game, "evacuate all; pledge all; next") }
+  told = enter_to_the_end(edit game, "evacuate all; pledge all; next")
   var saved = 0, unpaid = 0
   for entry in game.chronicle {
     if entry.event is :spent(spent) { saved += spent.chest }
@@ -431,9 +404,9 @@ test "the verdict adds up every rumble's relief, and says that the other mayor g
 }
 
 test "a mayor who saves lives by pledges alone is no Sleeper, though the chronicle has no watch" {
-  var game = Game(15), told = ""
+  var game = Game(15)
   _ = enter(edit game, "spend 1 1 1 1")
-  while not game.is_over() { told = enter(edit game, "pledge all; next") }
+  told = enter_to_the_end(edit game, "pledge all; next")
   expect told.contains("killed 136 people, and 0 left for good")
   expect told.contains("it would have killed 253.") and told.contains("the Diligent")
   expect told.contains("(calm, pledge all)") and not told.contains("watch all")

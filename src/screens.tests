@@ -1,24 +1,9 @@
 import ./budget { Shares }
 import ./handbook
-import ./household { Warning }
 import ./instruments { Estimate }
+import ./playing { Decision, play_by, squeezed }
 
-// Each line of the text, with each run of spaces as one.
-fn rows_of(text: Str) -> List<Text> { text.lines().map(line => line.words().list().join(" ")) }
-
-// Plays a whole term the same way, and shows `inspect` the game before each decision.
-fn at_each_turn(seed: u64, shares: Shares, warnings: [Warning; 5], inspect: fn(Game)) {
-  var game = Game(seed)
-  game.set_shares(shares)
-  while not game.is_over() {
-    if game.date.turn is :week(_) {
-      for village in Village.all { game.set_warning(village, warnings[Int(village)]) }
-    }
-
-    inspect(game)
-    game.advance()
-  }
-}
+fn rows_of(text: Str) -> List<Text> { text.lines().map(line => squeezed(line)) }
 
 test "a week's screen has each reading under its own heading, with its own margin" {
   reading = Reading {
@@ -42,28 +27,32 @@ table harvest_of(village: Village) -> Str {
   :eelhaven   => "herring harvest"
 }
 
+fn expect_true_week(game: Game, decision: Decision) {
+  latest = copy game.bulletins().last() else panic("a week has a bulletin")
+  screen = current(game)
+  expect screen.contains("Year {game.date.year} of 15, {latest.season}: week {latest.week} of")
+  expect screen.contains("{feel_of(latest.shaking)}\n\n{readings(game.bulletins())}")
+  expect screen.contains(keepers_remark(latest.reading))
+  expect screen.contains("The boats take {boats.seats(boats.fleet(game.worth.boats))}.")
+  rows = rows_of(screen)
+  for village in Village.all {
+    count = game.island.census_of(village)
+    trust = game.island.trust_in(village).map(trust => "{trust}") else "-"
+    harvest = if village.harvest == latest.season { " {harvest_of(village)}" } else { "" }
+    expect rows.has(
+      "{village.title} {direction(village.bearing)} {decision.warnings[Int(village)]} {trust} "
+        + "{count.home} {count.quay} {count.mainland} {village.road_capacity(game.worth.roads)}{harvest}"
+    )
+  }
+}
+
 test "a week's screen has this rumble's bulletins, and each village as it stands" (
   seed: u64,
-  shares: Shares,
-  warnings: [Warning; 5],
+  decision: Decision,
 ) {
-  at_each_turn(seed, shares, warnings, game => {
-    latest = copy game.bulletins().last() else return
-    screen = current(game)
-    expect screen.contains("Year {game.date.year} of 15, {latest.season}: week {latest.week} of")
-    expect screen.contains("{feel_of(latest.shaking)}\n\n{readings(game.bulletins())}")
-    expect screen.contains(keepers_remark(latest.reading))
-    expect screen.contains("The boats take {boats.seats(boats.fleet(game.worth.boats))}.")
-    rows = rows_of(screen)
-    for village in Village.all {
-      count = game.island.census_of(village)
-      trust = game.island.trust_in(village).map(trust => "{trust}") else "-"
-      harvest = if village.harvest == latest.season { " {harvest_of(village)}" } else { "" }
-      expect rows.has(
-        "{village.title} {direction(village.bearing)} {warnings[Int(village)]} {trust} "
-          + "{count.home} {count.quay} {count.mainland} {village.road_capacity(game.worth.roads)}{harvest}"
-      )
-    }
+  _ = play_by(seed, [decision], (edit game) => {
+    if game.date.turn is :week(_) { expect_true_week(game, decision) }
+    game.advance()
   })
 }
 
@@ -76,31 +65,31 @@ test "a harvest is named by one of its fruit, though the guide speaks of many" {
   expect handbook.guide().contains(each("olives, in winter", "grapes, in autumn"))
 }
 
-test "the council gets what its budget promised" (
-  seed: u64,
-  shares: Shares,
-  warnings: [Warning; 5],
-) {
-  at_each_turn(seed, shares, warnings, game => {
-    if game.date.turn is not :council { return }
-    var approved = copy game
-    approved.advance()
-    :spent(spent) = approved.chronicle[game.chronicle.size].event else panic("a council spends")
-    margins = instruments.margins(approved.worth.instruments)
-    roads = Village.all.map(village => village.road_capacity(approved.worth.roads))
-    fleet = boats.fleet(approved.worth.boats)
-    taxes = spent.instruments + spent.roads + spent.boats + spent.chest
-    residents = game.island.households.filter(it => it.is_resident()).sum(it => it.family.members)
-    expect rows_of(budget(game)) == [
-      "{residents} islanders have paid {taxes} crowns in taxes.",
-      "",
-      "Share Crowns You would then have",
-      "instruments {shares.instruments} {spent.instruments} depth to ±{margins.depth} m, "
-        + "gas to ±{margins.gas}, bulge to ±{margins.bearing}°",
-      "roads {shares.roads} {spent.roads} room for {roads.sum()} a week, {roads[0]} of them from Ashgrove",
-      "boats {shares.boats} {spent.boats} {fleet.size.with_noun("boat", "boats")}, to carry {boats.seats(fleet)} a week",
-      "chest {shares.chest} {spent.chest} {crowns(approved.chest)} saved for relief",
-    ]
+fn expect_true_budget(game: Game, shares: Shares) {
+  var approved = copy game
+  approved.advance()
+  :spent(spent) = approved.chronicle[game.chronicle.size].event else panic("a council spends")
+  margins = instruments.margins(approved.worth.instruments)
+  roads = Village.all.map(village => village.road_capacity(approved.worth.roads))
+  fleet = boats.fleet(approved.worth.boats)
+  taxes = spent.instruments + spent.roads + spent.boats + spent.chest
+  residents = game.island.households.filter(it => it.is_resident()).sum(it => it.family.members)
+  expect rows_of(budget(game)) == [
+    "{residents} islanders have paid {taxes} crowns in taxes.",
+    "",
+    "Share Crowns You would then have",
+    "instruments {shares.instruments} {spent.instruments} depth to ±{margins.depth} m, "
+      + "gas to ±{margins.gas}, bulge to ±{margins.bearing}°",
+    "roads {shares.roads} {spent.roads} room for {roads.sum()} a week, {roads[0]} of them from Ashgrove",
+    "boats {shares.boats} {spent.boats} {fleet.size.with_noun("boat", "boats")}, to carry {boats.seats(fleet)} a week",
+    "chest {shares.chest} {spent.chest} {crowns(approved.chest)} saved for relief",
+  ]
+}
+
+test "the council gets what its budget promised" (seed: u64, decision: Decision) {
+  _ = play_by(seed, [decision], (edit game) => {
+    if game.date.turn is :council { expect_true_budget(game, decision.shares) }
+    game.advance()
   })
 }
 

@@ -1,12 +1,10 @@
 import ./game { Game }
-
-// Returns the text with each run of spaces and newlines as one space.
-fn squeezed(text: Str) -> Text { text.words().map(word => "{word}").join(" ") }
+import ./playing { play_by, silence, squeezed }
 
 test "each decision is shown beside the magma, and the reading, that it was made on" (seed: u64) {
-  var game = Game(seed), expected = List<Text>()
+  var expected = List<Text>()
   years = Volcano(seed).years
-  while not game.is_over() {
+  ended = play_by(seed, [silence], (edit game) => {
     year = years[game.date.year - 1]
     if game.bulletins().last() is some(shown) {
       magma = (year.rumble else panic("a bulletin comes from a rumble")).weeks[shown.week - 1].magma
@@ -24,9 +22,9 @@ test "each decision is shown beside the magma, and the reading, that it was made
     }
 
     game.advance()
-  }
+  })
 
-  var rest = squeezed(write(game.chronicle, Volcano(seed)))
+  var rest = squeezed(write(ended.chronicle, Volcano(seed)))
   for line in expected {
     (_, after) = rest.cut_text(line)
     expect after is not none

@@ -1,5 +1,7 @@
 import ./budget { Shares }
-import ./playing { enter }
+import ./playing {
+  Decision, enter, enter_to_the_end, equal_shares, play, play_by, silence, squeezed, warn_all,
+}
 import ./villages { Village }
 import ./household
 
@@ -32,43 +34,29 @@ test title_after {
   7, 0, 26  => :cried_wolf
 }
 
-fn term_of(seed: u64, warning: household.Warning, turns: Int) -> Game {
-  var game = Game(seed)
-  for _ in 0..turns {
-    if game.date.turn is :week(_) {
-      for village in Village.all { game.set_warning(village, warning) }
-    }
-
-    if not game.is_over() { game.advance() }
-  }
-
-  game
-}
-
 test "a false alarm is a rumble with an order in any week, and no eruption" (
   seed: u64,
   orders: [household.Warning; 15],
   village: Village,
 ) {
   // Each year's warning is given in the rumble's first week, and lifted in its second.
-  var game = Game(seed)
-  while not game.is_over() {
+  ended = play_by(seed, [silence], (edit game) => {
     if game.date.turn is :week(index) {
       game.set_warning(village, if index == 0 { orders[game.date.year - 1] } else { :calm })
     }
 
     game.advance()
-  }
+  })
 
   var expected = Conduct {}
-  for at, year in (game.revelation() else panic("the term is over")).years {
+  for at, year in (ended.revelation() else panic("the term is over")).years {
     if year.rumble is none { continue }
     expected.rumbles += 1
     if orders[at] is not :calm { expected.has_warned = true }
     if orders[at] is :evacuate and not year.erupts() { expected.false_alarms += 1 }
   }
 
-  expect conduct_in(game.chronicle) == expected
+  expect conduct_in(ended.chronicle) == expected
 }
 
 test "a pledge that stood for a week counts as a watch, and one withdrawn sooner doesn't" (
@@ -96,25 +84,24 @@ test "a pledge that stood for a week counts as a watch, and one withdrawn sooner
 }
 
 test "the twin is the game that a silent mayor had reached" (seed: u64, turns: u8) {
-  twin = unwarned_twin(term_of(seed, :evacuate, turns))
-  expect twin.chronicle == term_of(seed, :calm, turns).chronicle
+  twin = unwarned_twin(play(seed, [warn_all(:evacuate)], turns))
+  expect twin.chronicle == play(seed, [silence], turns).chronicle
 }
 
 test "silence, panic and resignation are each remembered for what they were" {
-  expect write(term_of(7, :calm, 200)).contains("the Sleeper")
+  expect write(play(7, [silence])).contains("the Sleeper")
 
   // Island 7's worst eruptions come while people still obey, and island 1's comes in year 12.
-  expect write(term_of(7, :evacuate, 200)).contains("the Bell Ringer")
-  expect write(term_of(1, :evacuate, 200)).contains("Cried Wolf")
-  expect write(term_of(7, :calm, 2)).contains("You resigned in year 2")
+  expect write(play(7, [warn_all(:evacuate)])).contains("the Bell Ringer")
+  expect write(play(1, [warn_all(:evacuate)])).contains("Cried Wolf")
+  expect write(play(7, [silence], turns: 2)).contains("You resigned in year 2")
 }
 
 // Types the lines, and then `each_turn` to the end of the term. Returns the last reply.
 fn ending_after(seed: u64, lines: Str, each_turn: Str = "next") -> Text {
-  var game = Game(seed), told = ""
+  var game = Game(seed)
   _ = enter(edit game, lines)
-  while not game.is_over() { told = enter(edit game, each_turn) }
-  told
+  enter_to_the_end(edit game, each_turn)
 }
 
 test "a mayor who gave the right order but saved few is the Well-Meaning, and not the Sleeper" {
@@ -155,38 +142,30 @@ test "one false alarm is crying wolf, if enough people leave for good" {
 }
 
 test "a mayor who never spoke hasn't cried wolf, however many the mountain drove away" {
-  expect write(term_of(425, :calm, 200)).contains("the Sleeper")
+  expect write(play(425, [silence])).contains("the Sleeper")
 }
 
 test "a mayor who ordered everyone out in every rumble has, however few got away" {
-  expect write(term_of(182, :evacuate, 200)).contains("Cried Wolf")
+  expect write(play(182, [warn_all(:evacuate)])).contains("Cried Wolf")
 }
 
 test "the verdict gives the term's own toll, beside a silent mayor's" (seed: u64) {
-  (game, silent) = (term_of(seed, :evacuate, 200), term_of(seed, :calm, 200))
+  (game, silent) = (play(seed, [warn_all(:evacuate)]), play(seed, [silence]))
   census = game.island.census()
-  expect write(game)
-    .words()
-    .list()
-    .join(" ")
-    .contains(
-      "killed {people(census.dead)}, and {census.emigrated} left for good. Under a mayor who shared "
-        + "the taxes equally and gave no warnings, it would have killed {silent.island.census().dead}."
-    )
+  expect squeezed(write(game)).contains(
+    "killed {people(census.dead)}, and {census.emigrated} left for good. Under a mayor who shared "
+      + "the taxes equally and gave no warnings, it would have killed {silent.island.census().dead}."
+  )
 }
 
 test "playing as the mayor whom the verdict describes gives the toll that it says" (
   seed: u64,
   shares: Shares,
 ) {
-  var game = Game(seed), described = Game(seed)
-  game.set_shares(shares)
-  while not game.is_over() { game.advance() }
-  told = write(game).words().list().join(" ")
+  told = squeezed(write(play(seed, [Decision { ..silence, shares }])))
 
   // A reader takes the other mayor to differ only in the ways that the verdict names.
-  equal = Shares { instruments: 1, roads: 1, boats: 1 }
-  described.set_shares(if told.contains("shared the taxes equally") { equal } else { shares })
-  while not described.is_over() { described.advance() }
+  their_shares = if told.contains("shared the taxes equally") { equal_shares } else { shares }
+  described = play(seed, [Decision { ..silence, shares: their_shares }])
   expect told.contains("it would have killed {described.island.census().dead}.")
 }
