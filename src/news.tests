@@ -1,7 +1,9 @@
 import ./boats { Boat }
 import ./chronicle { Bulletin }
+import ./game { Game }
 import ./instruments { Estimate, Reading }
 import ./island { Departure }
+import ./playing { Decision, Decisions, enter, play_by, trust_at_end }
 
 fn family(name: Str, village: Village, members: household.Members) -> Family {
   Family { name, village, members, roots: 50, stake: 20 }
@@ -104,4 +106,75 @@ test "relief is news if anyone was owed, or there's anything in the chest" {
   expect relief(Payout { left: 9 }) == "No relief is owed, and the chest keeps its 9 crowns."
   expect relief(Payout { unpaid: Debts { households: 1, crowns: 1 }, left: 0 })
     == "Relief paid: none. Unpaid: 1 crown to 1 household. That leaves 0 crowns in the chest."
+}
+
+const cool_head = "\"The mayor kept a cool head.\""
+const grievance = "\"You promised relief, and some of us got none.\""
+
+test "a village that was cheated says so in the news, beside each village's trust" {
+  var game = Game(20)
+  told = enter(edit game, "next; pledge a; next; next; next")
+  expect told.contains("crowns to 6 households.")
+  expect told.contains(
+    "Ashgrove trust 68 {grievance} Bellwater trust 73 {cool_head} Cinderfold trust 73 {cool_head} "
+      + "Dunmere trust 73 {cool_head} Eelhaven trust 73 {cool_head}"
+  )
+}
+
+test "the news gives each village's trust after a payment too, and one line if none was owed" {
+  var game = Game(20), unpledged = Game(20)
+  told = enter(edit game, "spend 1 1 1 1; next; pledge all; next; next; next")
+  expect told.contains("to 27 households. Unpaid: none.") and not told.contains("The villages say")
+  expect told.contains(Village.all.map(it => "{it.title} trust 72 {cool_head}").join(" "))
+
+  quiet = enter(edit unpledged, "spend 1 1 1 1; next; next; next; next")
+  expect quiet.contains("The villages say: {cool_head}") and not quiet.contains("Ashgrove trust")
+}
+
+test "a village speaks for a cheated household that has just left for good, but only that year" {
+  var game = Game(374)
+  _ = enter(edit game, "{"pledge c; next; ".repeat(43)}pledge c")
+  told = enter(edit game, "next")
+  expect told.contains("Unpaid: 7 crowns to 1 household.")
+  expect told.contains("Gone for good: 7 people, of the families Machado of Cinderfold.")
+  expect told.contains("{grievance} Dunmere trust") and told.count(grievance) == 1
+  expect not told.contains("Ashgrove trust")  // Nobody lives there.
+
+  var later = ""
+  while game.date.year < 15 { later = enter(edit game, "next") }
+  expect later.contains("The villages say: {cool_head}")
+}
+
+// Expects the news of the year's rumble to end with what the register says of each village.
+fn expect_true_opinions(told: Str, game: Game, year: Int) {
+  var rows = List<Text>(), is_all_peace = true, was_anyone_owed = false
+  for village in Village.all {
+    // This takes in those who have just emigrated, and leaves out the next year's settlers.
+    reliefs = game.island.households_of(village)
+      .filter_map(it => it.memories.first_where(memory => memory.year == year)?.relief)
+    if reliefs.has(:paid) or reliefs.has(:unpaid) { was_anyone_owed = true }
+    trust = trust_at_end(game, year, village) else continue
+    usual = "\"{saying(game.island.mood_in(village) else panic("it's inhabited"))}\""
+    if usual != cool_head { is_all_peace = false }
+    words = if usual == cool_head and reliefs.has(:unpaid) { "{grievance}" } else { usual }
+    rows.push("{village.title} trust {trust} {words}")
+  }
+
+  is_one_line = is_all_peace and not was_anyone_owed and not rows.is_empty()
+  expect told.contains("The villages say: {cool_head}") == is_one_line
+  expect is_one_line or told.contains(rows.join(" "))
+  expect told.count(grievance) == rows.count(row => row.contains(grievance))
+}
+
+test "after every rumble, each village's news is true to how its own households were treated" (
+  seed: u64,
+  decisions: Decisions,
+) {
+  // With no warnings, most households stay at home, and would praise the mayor.
+  unwarned = decisions.map(decision => Decision { ..decision, warnings: [:calm; 5] })
+  _ = play_by(seed, each(decisions, unwarned), (edit game) => {
+    (year, is_rumbling) = (game.date.year, game.date.turn is :week(_))
+    told = enter(edit game, "next")
+    if is_rumbling and game.date.turn is not :week(_) { expect_true_opinions(told, game, year) }
+  })
 }

@@ -79,3 +79,17 @@ pub fn trust_at_end(game: Game, year: Int, village: Village) -> Int? {
   :ended(outcome) = (try game.chronicle.last_where(it => it.year == year)).event else return none
   outcome.opinions.first_where(opinion => opinion.village == village)?.trust
 }
+
+// Expects these words in the news that the lines bring, and then in the chronicle.
+pub fn expect_payout(edit game: Game, lines: Str, paid: Str, unpaid: Str, left: Int) {
+  report = "Relief paid: {paid}. Unpaid: {unpaid}. That leaves {left} crowns in the chest."
+  expect enter(edit game, lines).contains(report) and game.chest == left
+  expect enter(edit game, "chronicle").contains(report)
+}
+
+// What the dead had been owed.
+pub fn lapsed_debts(game: Game) -> Int {
+  game.island.households
+    .filter(it => it.place is :dead and it.alarm.relief is :unpaid)
+    .sum(it => it.family.relief_for_leaving(it.alarm.has_left_harvest))
+}

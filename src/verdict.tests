@@ -1,9 +1,10 @@
 import ./budget { Shares }
+import ./household
 import ./playing {
-  Decision, enter, enter_to_the_end, equal_shares, play, play_by, silence, squeezed, warn_all,
+  Decision, Decisions, enter, enter_to_the_end, equal_shares, lapsed_debts, play, play_by, silence,
+  squeezed, warn_all, whole_term,
 }
 import ./villages { Village }
-import ./household
 
 test rescue {
   0, 0     => :needless
@@ -168,4 +169,93 @@ test "playing as the mayor whom the verdict describes gives the toll that it say
   their_shares = if told.contains("shared the taxes equally") { equal_shares } else { shares }
   described = play(seed, [Decision { ..silence, shares: their_shares }])
   expect told.contains("it would have killed {described.island.census().dead}.")
+}
+
+test "a mayor who saves lives by pledges alone is no Sleeper, though the chronicle has no watch" {
+  var game = Game(15)
+  _ = enter(edit game, "spend 1 1 1 1")
+  told = enter_to_the_end(edit game, "pledge all; next")
+  expect told.contains("killed 136 people, and 0 left for good")
+  expect told.contains("it would have killed 253.") and told.contains("the Diligent")
+  expect told.contains("(calm, pledge all)") and not told.contains("watch all")
+}
+
+// What the verdict says of relief after these lines, if anything.
+fn account_after(lines: Str) -> Text? {
+  var game = Game(10)
+  told = enter(edit game, "{lines}; resign")
+  account = try told.cut_text("You paid ").1
+  "{account.cut('.').0}"
+}
+
+test "the verdict accounts for the chest, if the mayor ever used it or pledged" {
+  expect account_after("spend 3 3 3 1; next; evacuate c; pledge c; next; next")
+    == "60 crowns in relief, let 42 crowns go unpaid, and left 0 crowns in the chest"
+  expect account_after(each("spend 1 1 1 1; next", "spend 1 1 1 1; next; e a; p a; next"))
+    == "0 crowns in relief, let 0 crowns go unpaid, and left 150 crowns in the chest"
+  expect account_after("next; pledge a; unpledge a")
+    == "0 crowns in relief, let 0 crowns go unpaid, and left 0 crowns in the chest"
+  expect account_after(each("next; evacuate a; next; next", "next; unpledge a")) is none
+}
+
+test "the verdict says what a mayor resigned owing, even if the chest could have paid it" {
+  var broke = Game(10), solvent = Game(10), clear = Game(10)
+  expect enter(edit broke, "next; evacuate all; pledge all; next; resign").contains(
+    "You paid 0 crowns in relief, let 0 crowns go unpaid, and left 0 crowns in the chest. "
+      + "You resigned owing 209 crowns. You resigned in year 1"
+  )
+  expect enter(edit solvent, "spend 1 1 1 1; next; evacuate e; pledge e; next; resign")
+    .contains("left 150 crowns in the chest. You resigned owing 59 crowns.")
+  expect enter(edit clear, "spend 1 1 1 1; next; evacuate e; pledge e; resign")
+    .contains("left 150 crowns in the chest. You resigned in year 1")
+}
+
+// All the relief that has been earned, going by the chronicle's departures, less what has lapsed.
+fn earned_by_the_living(game: Game) -> Int {
+  var earned = 0
+  for entry in game.chronicle {
+    :rumbled(week) = entry.event else continue
+    for response in week.responses.filter(it => it.is_pledged) {
+      rate = if response.village.harvest == week.bulletin.season { 2 } else { 1 }
+      earned += rate * response.departure.left
+    }
+  }
+
+  earned - lapsed_debts(game)
+}
+
+// The sum that follows these words, or 0 if they aren't there.
+fn figure_after(told: Str, words: Str) -> Int {
+  rest = told.cut_text(words).1 else return 0
+  rest.cut(' ').0.replace(",", "").to_int() else panic("a sum follows")
+}
+
+test "however a term ends, the verdict tells of every crown that the living earned" (
+  seed: u64,
+  decisions: Decisions,
+) {
+  turns = each(2, 3, 9, 30, whole_term)
+  var told = ""
+  var game = play_by(seed, decisions, turns, (edit played) => { told = enter(edit played, "next") })
+  if not game.is_over() { told = enter(edit game, "resign") }
+  (paid, unpaid) = (figure_after(told, "You paid "), figure_after(told, "in relief, let "))
+  owing = figure_after(told, "in the chest. You resigned owing ")
+  expect paid + unpaid + owing == earned_by_the_living(game)
+  expect told.contains("resigned owing") == (owing > 0)
+}
+
+test "the verdict adds up every rumble's relief, and says that the other mayor gave none" {
+  var game = Game(7)
+  _ = enter(edit game, "spend 3 3 3 1")
+  told = enter_to_the_end(edit game, "evacuate all; pledge all; next")
+  var saved = 0, unpaid = 0
+  for entry in game.chronicle {
+    if entry.event is :spent(spent) { saved += spent.chest }
+    if entry.event is :ended(outcome) { unpaid += outcome.relief.unpaid.crowns }
+  }
+
+  expect told.contains(
+    "paid {saved - game.chest} crowns in relief, let {unpaid.with_commas()} crowns"
+  )
+  expect told.contains("three works, and gave no warnings or pledges, it would have killed 281.")
 }
