@@ -57,7 +57,7 @@ fn write_week(week: WeekRecord) -> Text {
 // The week's warnings, with villages by their initials, as in "evacuate AC, watch B".
 pub fn orders(week: WeekRecord) -> Text {
   given = [Warning.evacuate, Warning.watch].filter_map(warning => {
-    addressed(warning.name, week.responses.filter(response => response.warning == warning))
+    addressed(warning.name, week.responses.filter(response => response.notice.warning == warning))
   })
 
   if given.is_empty() { "calm" } else { given.join(", ") }
@@ -65,7 +65,7 @@ pub fn orders(week: WeekRecord) -> Text {
 
 // The week's pledges, as in "pledge AC", if it had any.
 pub fn pledges(week: WeekRecord) -> Text? {
-  addressed("pledge", week.responses.filter(response => response.is_pledged))
+  addressed("pledge", week.responses.filter(response => response.notice.is_pledged))
 }
 
 fn addressed(word: Str, told: [Response]) -> Text? {

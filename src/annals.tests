@@ -1,4 +1,5 @@
-import ./playing { Decision, play, silence, squeezed }
+import arrays
+import ./playing { Decision, play, silence, squeezed, without_pledge }
 
 // The numbers that a reader should find for the entry, in order and in their own words.
 fn facts_of(entry: Entry) -> List<Text> {
@@ -84,7 +85,8 @@ test "the written census counts each household in its own village and place" (
 }
 
 fn orders_for(warnings: [Warning; 5]) -> Text {
-  game = play(7, [Decision { ..silence, warnings }], turns: 2)
+  notices = arrays.map(warnings, warning => without_pledge(warning))
+  game = play(7, [Decision { ..silence, notices }], turns: 2)
   :rumbled(week) = game.chronicle[2].event else panic("island 7 rumbles in its first year")
   orders(week)
 }

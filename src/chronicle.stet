@@ -1,7 +1,7 @@
 // The island's own record of the term. It holds only what the islanders could know.
 import ./boats { Crossing }
 import ./budget { Spending }
-import ./household { Experience, Family, Warning }
+import ./household { Experience, Family, Notice, no_word }
 import ./instruments { Reading }
 import ./island { Departure, Loss, Payout }
 import ./villages { Village }
@@ -10,15 +10,9 @@ import ./volcano { Eruption, Season, Shaking }
 // What the mayor knows about the mountain in one week of a rumble. Weeks are counted from 1.
 pub data Bulletin { season: Season, week: Int, shaking: Shaking, reading: Reading }
 
-pub data Response {
-  village: Village,
-  warning: Warning,
-  is_pledged: Bool,
-  departure: Departure,
-  still_home: Size,
-}
+pub data Response { village: Village, notice: Notice, departure: Departure, still_home: Size }
 
-pub fn Response.is_unbidden(self) -> Bool { @warning is :calm and not @is_pledged }
+pub fn Response.is_unbidden(self) -> Bool { @notice == no_word }
 
 pub data WeekRecord {
   bulletin: Bulletin,

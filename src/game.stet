@@ -7,7 +7,7 @@ import ./boats
 import ./budget { Crowns, Shares, Spending }
 import ./chronicle { Bulletin, Entry, Opinion, Outcome, Response, WeekRecord }
 import ./families
-import ./household { Household, Warning }
+import ./household { Household, Notice, Warning, no_word }
 import ./instruments
 import ./island { Conditions, Island, Loss }
 import ./villages { Village }
@@ -21,9 +21,8 @@ pub type Turn = council | week(Size) | over
 pub type YearNumber = Int where 1 <= it <= term_years
 pub data Date { year: YearNumber, turn: Turn }
 
-// Each village's warning, and whether it has a pledge, in the order of `Village.all`.
-type Warnings = List<Warning> where it.size == Village.all.size
-type Pledges = List<Bool> where it.size == Village.all.size
+// Each village's notice, in the order of `Village.all`.
+type Notices = List<Notice> where it.size == Village.all.size
 
 pub type Game {
   pub readonly seed: u64,
@@ -33,9 +32,9 @@ pub type Game {
   pub readonly worth: Crowns,
   pub readonly chest: Size,
   pub readonly shares: Shares,
-  warnings: Warnings,
-  pledges: Pledges,
-  // The chronicle only has those that stood for a week.
+  notices: Notices,
+  // The verdict reports on relief after any pledge. The chronicle can't tell it that, since it
+  // lacks a pledge that was withdrawn before its week passed.
   pub readonly has_ever_pledged: Bool = false,
   pub readonly chronicle: List<Entry>,
 }
@@ -109,36 +108,35 @@ pub fn Game.new(seed: u64) -> Game {
     worth: Crowns { instruments: 200, roads: 200, boats: 200 },
     chest: 0,
     shares: Shares { instruments: 1, roads: 1, boats: 1 },
-    warnings: all_calm(),
-    pledges: no_pledges(),
+    notices: no_notices(),
     chronicle: [Entry { year: 1, event: :founded(founders) }],
   }
 }
 
-fn all_calm() -> Warnings { List.filled(Village.all.size, Warning.calm) }
-fn no_pledges() -> Pledges { List.filled(Village.all.size, false) }
+fn no_notices() -> Notices { List.filled(Village.all.size, no_word) }
 
 pub fn Game.is_over(self) -> Bool { @date.turn is :over }
-pub fn Game.warning(self, village: Village) -> Warning { @warnings[Int(village)] }
-pub fn Game.is_pledged(self, village: Village) -> Bool { @pledges[Int(village)] }
+pub fn Game.notice(self, village: Village) -> Notice { @notices[Int(village)] }
 pub fn Game.set_shares(edit self, shares: Shares) { @shares = shares }
 
 pub fn Game.set_warning(edit self, village: Village, warning: Warning) {
   require @date.turn is :week(_)
   claim every other: Village {
-    @warning(other) == if other == village { warning } else { (old self).warning(other) }
+    was = (old self).notice(other)
+    @notice(other) == if other == village { Notice { ..was, warning } } else { was }
   }
 
-  @warnings[Int(village)] = warning
+  @notices[Int(village)].warning = warning
 }
 
 pub fn Game.set_pledge(edit self, village: Village, is_pledged: Bool) {
   require @date.turn is :week(_)
   claim every other: Village {
-    @is_pledged(other) == if other == village { is_pledged } else { (old self).is_pledged(other) }
+    was = (old self).notice(other)
+    @notice(other) == if other == village { Notice { ..was, is_pledged } } else { was }
   }
 
-  @pledges[Int(village)] = is_pledged
+  @notices[Int(village)].is_pledged = is_pledged
   if is_pledged { @has_ever_pledged = true }
 }
 
@@ -156,7 +154,7 @@ pub fn Game.owed_if_all_left(self) -> Size {
   season = @rumble().season
   @island.owed() + @island.households.sum(household => {
     village = household.family.village
-    if household.place is not :home or not @is_pledged(village) { return 0 }
+    if household.place is not :home or not @notice(village).is_pledged { return 0 }
     household.family.relief_for_leaving(village.harvest == season)
   })
 }

@@ -65,7 +65,7 @@ test "warnings stand from week to week, and are lifted when the rumble ends" {
   var game = Game(1)
   while not game.is_over() {
     if game.date.turn is :week(index) {
-      expect game.warning(:dunmere) == if index == 0 { :calm } else { :watch }
+      expect game.notice(:dunmere).warning == if index == 0 { :calm } else { :watch }
       game.set_warning(:dunmere, :watch)
     }
 
@@ -148,7 +148,7 @@ test "each week goes by the mayor's warnings, and by the works that were paid fo
     game.advance()
     if game.chronicle.last()?.event is some(:rumbled(week)) {
       expect week.crossings.map(trip => trip.boat) == boats.fleet(game.worth.boats)
-      expect week.responses.map(response => response.warning) == decision.warnings[..]
+      expect week.responses.map(response => response.notice) == decision.notices[..]
       expect week.responses.all(
         it => it.departure.left <= it.village.road_capacity(game.worth.roads)
       )

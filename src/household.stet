@@ -22,14 +22,13 @@ pub type Place = home | quay | mainland | emigrated | dead
 pub type Hardship = Int where 0 <= it <= ruin
 pub type Members = Int where 1 <= it <= 7
 
+// What the mayor tells one village: its warning, and whether those who leave are pledged relief.
+pub data Notice { warning: Warning, is_pledged: Bool }
+
+pub const no_word = Notice { warning: :calm, is_pledged: false }
+
 // What a household can see from its own door in one week of a rumble.
-pub data Outlook {
-  warning: Warning,
-  shaking: Shaking,
-  neighbors_gone: Percent,
-  is_harvest: Bool,
-  is_pledged: Bool,
-}
+pub data Outlook { notice: Notice, shaking: Shaking, neighbors_gone: Percent, is_harvest: Bool }
 
 // Relief is due to a household that sets out under a pledge, and is unpaid until the chest pays it.
 pub type Relief = not_due | unpaid | paid
@@ -165,12 +164,12 @@ fn Household.believes_pledges(self) -> Bool {
 }
 
 fn Household.counts_on_relief(self, outlook: Outlook) -> Bool {
-  outlook.is_pledged and @believes_pledges()
+  outlook.notice.is_pledged and @believes_pledges()
 }
 
 fn Household.urge_to_leave(self, outlook: Outlook) -> Int {
   lure = if @counts_on_relief(outlook) { pledge_urge } else { 0 }
-  @weight_of(outlook.warning) + fear(outlook.shaking) + outlook.neighbors_gone / 4 + lure
+  @weight_of(outlook.notice.warning) + fear(outlook.shaking) + outlook.neighbors_gone / 4 + lure
 }
 
 pub fn Household.wants_to_leave(self, outlook: Outlook) -> Bool {
@@ -192,19 +191,19 @@ pub fn Household.face_week(edit self, outlook: Outlook, road_room: Size) {
 
   // It remembers an order until it looks back, even if the order is lifted.
   claim (@alarm.highest is :evacuate)
-    == (outlook.warning is :evacuate or (old @alarm).highest is :evacuate)
+    == (outlook.notice.warning is :evacuate or (old @alarm).highest is :evacuate)
 
   // It remembers a full road for just as long, even if it gives up.
   claim @alarm.has_queued == ((old @alarm).has_queued or @alarm.is_stuck)
 
   // A pledge isn't heard as a warning, and adds no force to a later order.
-  claim if outlook.warning is :calm {
+  claim if outlook.notice.warning is :calm {
     @alarm.highest == (old @alarm).highest and @alarm.weeks_warned == 0
   }
 
   // Only setting out under a pledge earns relief, which is a crown a head, or two at harvest.
   claim @owed()
-    == if @place is :quay and outlook.is_pledged {
+    == if @place is :quay and outlook.notice.is_pledged {
       if outlook.is_harvest { 2 * @family.members } else { @family.members }
     } else {
       0
@@ -215,17 +214,17 @@ pub fn Household.face_week(edit self, outlook: Outlook, road_room: Size) {
   is_stuck = wants_to_leave and not is_leaving
   if is_leaving { @place = :quay }
   @alarm = Alarm {
-    highest: if Int(outlook.warning) > Int(@alarm.highest) {
-      outlook.warning
+    highest: if Int(outlook.notice.warning) > Int(@alarm.highest) {
+      outlook.notice.warning
     } else {
       @alarm.highest
     },
-    latest: outlook.warning,
-    weeks_warned: if outlook.warning is :calm { 0 } else { @alarm.weeks_warned + 1 },
+    latest: outlook.notice.warning,
+    weeks_warned: if outlook.notice.warning is :calm { 0 } else { @alarm.weeks_warned + 1 },
     is_stuck,
     has_queued: @alarm.has_queued or is_stuck,
     has_left_harvest: is_leaving and outlook.is_harvest,
-    relief: if is_leaving and outlook.is_pledged { :unpaid } else { :not_due },
+    relief: if is_leaving and outlook.notice.is_pledged { :unpaid } else { :not_due },
   }
 }
 
@@ -370,18 +369,20 @@ pub fn Household.has_had_enough(self) -> Bool {
 // Other things being equal, a household that trusts the mayor less is never the first to go.
 pub proof fn distrust_slows(wary: Household, trusting: Household, outlook: Outlook) {
   require wary.family == trusting.family and wary.alarm == trusting.alarm
-  require not outlook.is_pledged or trusting.believes_pledges() or not wary.believes_pledges()
+  require not outlook.notice.is_pledged
+    or trusting.believes_pledges()
+    or not wary.believes_pledges()
   require wary.trust < trusting.trust
   claim if wary.wants_to_leave(outlook) { trusting.wants_to_leave(outlook) }
-  claim if outlook.warning is :evacuate {
+  claim if outlook.notice.warning is :evacuate {
     wary.urge_to_leave(outlook) < trusting.urge_to_leave(outlook)
   }
 }
 
 // A pledge never holds a household back, and means nothing to one that has been cheated.
 pub proof fn only_believers_heed_a_pledge(household: Household, outlook: Outlook) {
-  spec pledged = Outlook { ..outlook, is_pledged: true }
-  spec unpledged = Outlook { ..outlook, is_pledged: false }
+  spec pledged = Outlook { ..outlook, notice: Notice { ..outlook.notice, is_pledged: true } }
+  spec unpledged = Outlook { ..outlook, notice: Notice { ..outlook.notice, is_pledged: false } }
   claim if household.wants_to_leave(unpledged) { household.wants_to_leave(pledged) }
   claim household.believes_pledges()
     or household.wants_to_leave(pledged) == household.wants_to_leave(unpledged)

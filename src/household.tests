@@ -1,12 +1,17 @@
+import ./playing { with_pledge, without_pledge }
+
 const quiet_week = Outlook {
-  warning: :calm,
+  notice: no_word,
   shaking: :faint,
   neighbors_gone: 0,
   is_harvest: false,
-  is_pledged: false,
 }
 
-const order = Outlook { ..quiet_week, warning: :evacuate }
+const watch = Outlook { ..quiet_week, notice: without_pledge(:watch) }
+const order = Outlook { ..quiet_week, notice: without_pledge(:evacuate) }
+const pledge = Outlook { ..quiet_week, notice: with_pledge(:calm) }
+const pledged_watch = Outlook { ..quiet_week, notice: with_pledge(:watch) }
+const pledged_order = Outlook { ..quiet_week, notice: with_pledge(:evacuate) }
 
 fn household(roots: Percent) -> Household {
   Household(Family { name: "Silva", village: :ashgrove, members: 4, roots, stake: 20 }, :home)
@@ -32,9 +37,6 @@ test "the harvest holds a household back" {
   expect week_of_leaving(household(65), Outlook { ..order, is_harvest: true }) == 3
 }
 
-const pledge = Outlook { ..quiet_week, is_pledged: true }
-const pledged_order = Outlook { ..order, is_pledged: true }
-
 test "a pledge adds 15 to the urge to leave, and frees a household from its harvest" {
   is_harvest = each(false, true)
   expect household(14).wants_to_leave(Outlook { ..pledge, is_harvest })
@@ -52,7 +54,7 @@ test "neighbors and shaking move a household that the mayor hasn't warned" {
 
 test "a watch gets the bags packed, and calm unpacks them" {
   var home = household(75)
-  home.face_week(Outlook { ..quiet_week, warning: :watch }, 100)
+  home.face_week(watch, 100)
   expect home.place is :home and home.wants_to_leave(order)
   home.face_week(quiet_week, 100)
   expect not home.wants_to_leave(order)
@@ -93,7 +95,6 @@ fn experience_of(
 }
 
 test "what a household makes of a rumble that didn't touch its village" {
-  watch = Outlook { ..quiet_week, warning: :watch }
   expect experience_of(50, [quiet_week], each(nothing, elsewhere, wave)) == :left_in_peace
   expect experience_of(50, [watch], nothing) == :packed_for_nothing
   expect experience_of(10, [watch], nothing) == :left_on_a_watch
@@ -108,7 +109,7 @@ test "what a household makes of a rumble that didn't touch its village" {
 
 test "what a household makes of an eruption that struck its village" {
   expect experience_of(50, [order], disaster) == :saved
-  expect experience_of(10, [Outlook { ..quiet_week, warning: :watch }], disaster) == :forewarned
+  expect experience_of(10, [watch], disaster) == :forewarned
   expect experience_of(90, [order], disaster) == :should_have_gone
   expect experience_of(50, [order], disaster, road_room: 0) == :stranded
   expect experience_of(50, [quiet_week], disaster) == :unwarned
@@ -173,7 +174,7 @@ fn effect_of(outlook: Outlook, seen: Aftermath, is_paid: Bool) -> (Int, Int) {
 }
 
 test "relief halves hardship and a loss of trust, rounding up, and then earns 3 in thanks" {
-  expect effect_of(Outlook { ..pledge, warning: :watch }, nothing, is_paid: true) == (0, 3)
+  expect effect_of(pledged_watch, nothing, is_paid: true) == (0, 3)
   expect effect_of(pledged_order, nothing, is_paid: true) == (-3, 5)
   expect effect_of(Outlook { ..pledged_order, is_harvest: true }, nothing, is_paid: true)
     == (-6, 10)
@@ -231,7 +232,7 @@ test "a cheated household gives thanks too, and they're added before trust is he
 test "leaving on a pledge alone is judged just as leaving on a watch is" {
   (seen, is_paid) = (each(nothing, elsewhere, wave, disaster), each(false, true))
   unwarned = after_a_pledge(pledge, seen, is_paid)
-  expect unwarned == after_a_pledge(Outlook { ..pledge, warning: :watch }, seen, is_paid)
+  expect unwarned == after_a_pledge(pledged_watch, seen, is_paid)
 }
 
 test "so it is by a cheated household, which only the shaking moved" {
@@ -306,11 +307,11 @@ test "whatever a household goes through, it remembers only what really happened 
     if story.has_left { break }
     sets_out = home.wants_to_leave(outlook)
     home.face_week(outlook, if is_road_open { 100 } else { 0 })
-    story.heard.push(outlook.warning)
+    story.heard.push(outlook.notice.warning)
     story.was_turned_back = story.was_turned_back or (sets_out and not is_road_open)
     story.has_left = sets_out and is_road_open
     story.has_left_harvest = story.has_left and outlook.is_harvest
-    story.has_left_on_a_pledge = story.has_left and outlook.is_pledged
+    story.has_left_on_a_pledge = story.has_left and outlook.notice.is_pledged
   }
 
   story.is_on_quay = story.has_left and not gets_a_seat

@@ -1,9 +1,7 @@
 // The register of everyone who has ever belonged to the island, and their comings and goings.
 import random
 import ./boats { Boat, Crossing }
-import ./household {
-  Aftermath, Alarm, Experience, Family, Household, Outlook, Place, Warning, ruin,
-}
+import ./household { Aftermath, Alarm, Experience, Family, Household, Notice, Outlook, Place, ruin }
 import ./villages { Village }
 import ./volcano { Eruption, Season, Shaking }
 
@@ -42,7 +40,7 @@ pub type Island { pub readonly households: List<Household>, pub readonly enrolle
   }
 
   // Only a week at home, or being paid, adds to what a household has been through.
-  claim every method except [warn, pay_relief, look_back] {
+  claim every method except [face_week, pay_relief, look_back] {
     every i, before in old @households { @households[i].alarm == before.alarm }
   }
 
@@ -165,13 +163,12 @@ pub data Departure { left: Size, stuck: Size }
 
 pub data Conditions { season: Season, shaking: Shaking, roads_worth: Size }
 
-// Lets each household that's at home in the village decide whether to go.
-pub fn Island.warn(
+// Lets each household that's at home in the village decide whether to go, warned or not.
+pub fn Island.face_week(
   edit self,
   village: Village,
-  warning: Warning,
+  notice: Notice,
   conditions: Conditions,
-  is_pledged: Bool = false,
 ) -> Departure {
   claim result.left <= village.road_capacity(conditions.roads_worth)
   claim people_in(@households, :quay) == people_in(old @households, :quay) + result.left
@@ -179,11 +176,10 @@ pub fn Island.warn(
   // Those who go are moved only by the shaking and their own village's warning, pledge and
   // neighbors.
   spec seen = Outlook {
-    warning,
+    notice,
     shaking: conditions.shaking,
     neighbors_gone: percent_gone((old self).census_of(village)),
     is_harvest: conditions.season == village.harvest,
-    is_pledged,
   }
 
   claim every i, before in old @households {
@@ -198,7 +194,7 @@ pub fn Island.warn(
   claim every i, before in old @households {
     if before.family.village == village and before.place is :home {
       now = @households[i]
-      now.alarm.relief == if is_pledged and now.place is :quay { :unpaid } else { :not_due }
+      now.alarm.relief == if notice.is_pledged and now.place is :quay { :unpaid } else { :not_due }
     }
   }
 
@@ -211,7 +207,7 @@ pub fn Island.warn(
   claim every i, before in old @households {
     if before.family.village == village and before.place is :home {
       (@households[i].alarm.highest is :evacuate)
-        == (warning is :evacuate or before.alarm.highest is :evacuate)
+        == (notice.warning is :evacuate or before.alarm.highest is :evacuate)
     }
   }
 
@@ -225,11 +221,10 @@ pub fn Island.warn(
 
   // Everyone goes by who had left when the week began, so the register's order sways nobody.
   outlook = Outlook {
-    warning,
+    notice,
     shaking: conditions.shaking,
     neighbors_gone: percent_gone(@census_of(village)),
     is_harvest: conditions.season == village.harvest,
-    is_pledged,
   }
 
   capacity = village.road_capacity(conditions.roads_worth)

@@ -1,3 +1,7 @@
+import ./household { no_word }
+import ./playing { with_pledge, without_pledge }
+
+const order = without_pledge(:evacuate)
 const spring = Conditions { season: :spring, shaking: :faint, roads_worth: 1000 }
 
 fn family(village: Village, members: household.Members, roots: villages.Percent = 30) -> Family {
@@ -6,35 +10,35 @@ fn family(village: Village, members: household.Members, roots: villages.Percent 
 
 test "a warning moves its own village, and no other" {
   var island = Island([family(:ashgrove, 4), family(:dunmere, 3), family(:ashgrove, 2, roots: 90)])
-  expect island.warn(:ashgrove, :evacuate, spring) == Departure { left: 4, stuck: 0 }
+  expect island.face_week(:ashgrove, order, spring) == Departure { left: 4, stuck: 0 }
   expect island.census() == Census { home: 5, quay: 4 }
   expect island.census_of(:dunmere) == Census { home: 3 }
 }
 
 test "only the village that's at its harvest is held back" {
   var island = Island([family(:ashgrove, 4), family(:cinderfold, 3)])
-  expect island.warn(:ashgrove, :evacuate, spring).left == 4
-  expect island.warn(:cinderfold, :evacuate, spring).left == 0
+  expect island.face_week(:ashgrove, order, spring).left == 4
+  expect island.face_week(:cinderfold, order, spring).left == 0
 }
 
 test "a road carries only so many in a week" {
   var island = Island(List.filled(5, family(:dunmere, 4)))
   bad_roads = Conditions { ..spring, roads_worth: 0 }
-  expect island.warn(:dunmere, :evacuate, bad_roads) == Departure { left: 12, stuck: 8 }
-  expect island.warn(:dunmere, :evacuate, bad_roads) == Departure { left: 8, stuck: 0 }
+  expect island.face_week(:dunmere, order, bad_roads) == Departure { left: 12, stuck: 8 }
+  expect island.face_week(:dunmere, order, bad_roads) == Departure { left: 8, stuck: 0 }
 }
 
 test "a household follows its neighbors a week later, with no new warning" {
   var island = Island([family(:dunmere, 7, roots: 0), family(:dunmere, 1, roots: 25)])
   shaken = Conditions { ..spring, shaking: :strong }
-  expect island.warn(:dunmere, :calm, shaken).left == 7
-  expect island.warn(:dunmere, :calm, shaken).left == 1
+  expect island.face_week(:dunmere, no_word, shaken).left == 7
+  expect island.face_week(:dunmere, no_word, shaken).left == 1
 }
 
 test "those with no seat wait on the quay for next week's boats" {
   var island = Island([family(:eelhaven, 7), family(:eelhaven, 6), family(:eelhaven, 3)])
   fleet = [Boat { name: "Petrel", capacity: 10 }]
-  _ = island.warn(:eelhaven, :evacuate, spring)
+  _ = island.face_week(:eelhaven, order, spring)
   expect island.sail(fleet).map(trip => trip.passengers) == [10]
   expect island.census() == Census { quay: 6, mainland: 10 }
   expect island.sail(fleet).map(trip => trip.passengers) == [6]
@@ -51,7 +55,7 @@ fn half_evacuated() -> Island {
       + List.filled(150, family(:eelhaven, 1))
       + List.filled(100, family(:dunmere, 1))
   )
-  _ = island.warn(:eelhaven, :evacuate, Conditions { ..spring, roads_worth: 2000 })
+  _ = island.face_week(:eelhaven, order, Conditions { ..spring, roads_worth: 2000 })
   _ = island.sail(boats.fleet(0))
   island
 }
@@ -87,7 +91,7 @@ test "everyone comes home after a false alarm, in as many crossings as it takes"
 test "those who've had enough stay on the mainland, and settlers start afresh" {
   var island = Island([family(:dunmere, 4, roots: 0), family(:dunmere, 2, roots: 30)])
   for year in 1..=3 {
-    _ = island.warn(:dunmere, :evacuate, spring)
+    _ = island.face_week(:dunmere, order, spring)
     _ = island.sail(boats.fleet(0))
     island.look_back(year, none)
     expect island.stand_down().map(emigrant => emigrant.members) == if year == 3 { [4] } else { [] }
@@ -102,14 +106,14 @@ test "those who've had enough stay on the mainland, and settlers start afresh" {
 test "a needless flight halves a household's taxes, for one year" {
   var island = Island([family(:dunmere, 4), family(:ashgrove, 6)])
   expect island.taxes(1) == 10
-  _ = island.warn(:dunmere, :evacuate, spring)
+  _ = island.face_week(:dunmere, order, spring)
   island.look_back(1, none)
   expect (island.taxes(2), island.taxes(3)) == (8, 10)
 }
 
 test "a household that sat out an eruption on the far side pays its full tax" {
   var island = Island([family(:dunmere, 4, roots: 85)])
-  expect island.warn(:dunmere, :evacuate, spring) == Departure { left: 0, stuck: 0 }
+  expect island.face_week(:dunmere, order, spring) == Departure { left: 0, stuck: 0 }
   island.look_back(1, northern)
   expect island.taxes(2) == 4
 }
@@ -125,7 +129,7 @@ test "an eruption takes no notice of what anyone thinks of the mayor" (seed: u64
 // Ashgrove households of these sizes, who have all gone to the quay under a pledge.
 fn owing(sizes: [household.Members]) -> Island {
   var island = Island(sizes.map(members => family(:ashgrove, members)))
-  _ = island.warn(:ashgrove, :evacuate, spring, is_pledged: true)
+  _ = island.face_week(:ashgrove, with_pledge(:evacuate), spring)
   island
 }
 

@@ -57,7 +57,7 @@ fn tell_response(response: Response) -> Text {
   }
 
   if response.still_home == 0 { return "{title} stands empty.\n" }
-  if response.warning is not :evacuate { return "" }
+  if response.notice.warning is not :evacuate { return "" }
   "{title} ignores your order, with {people(response.still_home)} still at home.\n"
 }
 

@@ -1,9 +1,11 @@
+import arrays
 import ./boats { Boat }
 import ./chronicle { Bulletin }
 import ./game { Game }
+import ./household { Notice }
 import ./instruments { Estimate, Reading }
 import ./island { Departure }
-import ./playing { Decision, Decisions, enter, play_by, trust_at_end }
+import ./playing { Decision, Decisions, enter, play_by, trust_at_end, without_pledge }
 
 fn family(name: Str, village: Village, members: household.Members) -> Family {
   Family { name, village, members, roots: 50, stake: 20 }
@@ -11,7 +13,8 @@ fn family(name: Str, village: Village, members: household.Members) -> Family {
 
 fn response(warning: household.Warning, left: Size, stuck: Size, still_home: Size) -> Text {
   departure = Departure { left, stuck }
-  tell_response(Response { village: :dunmere, warning, is_pledged: false, departure, still_home })
+  notice = without_pledge(warning)
+  tell_response(Response { village: :dunmere, notice, departure, still_home })
 }
 
 test response {
@@ -58,13 +61,7 @@ test "a week's news gives each boat's load, and who is left on the quay" {
   week = WeekRecord {
     bulletin: Bulletin { season: :spring, week: 1, shaking: :faint, reading },
     responses: [
-      Response {
-        village: :dunmere,
-        warning: :evacuate,
-        is_pledged: false,
-        departure,
-        still_home: 2,
-      },
+      Response { village: :dunmere, notice: without_pledge(:evacuate), departure, still_home: 2 },
     ],
     crossings: some_crossings(),
     left_on_quay: 9,
@@ -171,7 +168,11 @@ test "after every rumble, each village's news is true to how its own households 
   decisions: Decisions,
 ) {
   // With no warnings, most households stay at home, and would praise the mayor.
-  unwarned = decisions.map(decision => Decision { ..decision, warnings: [:calm; 5] })
+  unwarned = decisions.map(decision => Decision {
+    ..decision,
+    notices: arrays.map(decision.notices, notice => Notice { ..notice, warning: :calm }),
+  })
+
   _ = play_by(seed, each(decisions, unwarned), (edit game) => {
     (year, is_rumbling) = (game.date.year, game.date.turn is :week(_))
     told = enter(edit game, "next")

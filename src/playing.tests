@@ -2,19 +2,22 @@
 // model.tests plays its own, in step with the model.
 import ./budget { Shares }
 import ./game { Game }
-import ./household { Warning }
+import ./household { Notice, Warning }
 import ./session
 import ./villages { Village }
 
 pub const equal_shares = Shares { instruments: 1, roads: 1, boats: 1 }
 
+pub fn with_pledge(warning: Warning) -> Notice { Notice { warning, is_pledged: true } }
+pub fn without_pledge(warning: Warning) -> Notice { Notice { warning, is_pledged: false } }
+
 // One decision, whichever kind of turn it lands on. Only a council takes the shares.
-pub data Decision { shares: Shares, warnings: [Warning; 5], pledges: [Bool; 5] }
+pub data Decision { shares: Shares, notices: [Notice; 5] }
 pub type Decisions = List<Decision> where it.size > 0
 
 // Equal shares, and this warning for every village, with no pledge.
 pub fn warn_all(warning: Warning) -> Decision {
-  Decision { shares: equal_shares, warnings: [warning; 5], pledges: [false; 5] }
+  Decision { shares: equal_shares, notices: [without_pledge(warning); 5] }
 }
 
 pub const silence = warn_all(:calm)
@@ -50,8 +53,9 @@ fn decide(edit game: Game, decision: Decision) {
     game.set_shares(decision.shares)
   } else {
     for village in Village.all {
-      game.set_warning(village, decision.warnings[Int(village)])
-      game.set_pledge(village, decision.pledges[Int(village)])
+      notice = decision.notices[Int(village)]
+      game.set_warning(village, notice.warning)
+      game.set_pledge(village, notice.is_pledged)
     }
   }
 }

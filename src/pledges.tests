@@ -18,7 +18,7 @@ test "a pledge stands through any warning, until it's withdrawn or the rumble en
   expect enter(edit game, "unpledge b").contains("pledged to Ashgrove and Dunmere.")
   expect enter(edit game, "calm all; next").contains("pledged to Ashgrove and Dunmere.")
   _ = enter(edit game, "next")
-  expect not Village.all.any(village => game.is_pledged(village))
+  expect not Village.all.any(village => game.notice(village).is_pledged)
 }
 
 test "a pledge out of turn, or a mistaken one, is refused and changes nothing" {

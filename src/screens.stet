@@ -114,7 +114,7 @@ fn villages_table(game: Game, bulletin: Bulletin) -> Text {
     rows.push([
       village.title,
       direction(village.bearing),
-      "{game.warning(village)}",
+      "{game.notice(village).warning}",
       game.island.trust_in(village).map(trust => "{trust}") else "-",
       "{census.home}",
       "{census.quay}",
@@ -130,11 +130,13 @@ fn villages_table(game: Game, bulletin: Bulletin) -> Text {
 }
 
 pub fn warnings(game: Game) -> Text {
-  paragraph(Village.all.map(village => "{village.title}: {game.warning(village)}.").join(" "))
+  paragraph(
+    Village.all.map(village => "{village.title}: {game.notice(village).warning}.").join(" ")
+  )
 }
 
 pub fn pledges(game: Game) -> Text {
-  pledged = Village.all.filter(village => game.is_pledged(village))
+  pledged = Village.all.filter(village => game.notice(village).is_pledged)
   names = if pledged.is_empty() { "no village" } else { listed(pledged.map(it => "{it.title}")) }
   (owed, at_stake) = (game.island.owed().with_commas(), game.owed_if_all_left().with_commas())
   paragraph("Relief is pledged to {names}. The chest holds {crowns(game.chest)}.")

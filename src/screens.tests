@@ -40,7 +40,7 @@ fn expect_true_week(game: Game, decision: Decision) {
     trust = game.island.trust_in(village).map(trust => "{trust}") else "-"
     harvest = if village.harvest == latest.season { " {harvest_of(village)}" } else { "" }
     expect rows.has(
-      "{village.title} {direction(village.bearing)} {decision.warnings[Int(village)]} {trust} "
+      "{village.title} {direction(village.bearing)} {decision.notices[Int(village)].warning} {trust} "
         + "{count.home} {count.quay} {count.mainland} {village.road_capacity(game.worth.roads)}{harvest}"
     )
   }

@@ -66,22 +66,23 @@ fn obey(edit game: Game, command: Command) -> Text {
   // A warning goes to the villages that were named, and to no other.
   claim if command is :warn(warning, named) and not is_council {
     every village: Village {
-      game.warning(village)
-        == if named.has(village) { warning } else { (old game).warning(village) }
+      game.notice(village).warning
+        == if named.has(village) { warning } else { (old game).notice(village).warning }
     }
   }
 
   // So does a pledge or its withdrawal, which leaves the warnings alone.
   claim if command is :pledge(is_offered, named) and not is_council {
     every village: Village {
-      game.warning(village) == (old game).warning(village)
-        and game.is_pledged(village)
-          == if named.has(village) { is_offered } else { (old game).is_pledged(village) }
+      game.notice(village).warning == (old game).notice(village).warning
+        and game.notice(village).is_pledged
+          == if named.has(village) { is_offered } else { (old game).notice(village).is_pledged }
     }
   }
 
-  claim command is :next | :pledge(_, _)
-    or every village: Village { game.is_pledged(village) == (old game).is_pledged(village) }
+  claim command is :next | :pledge(_, _) or every village: Village {
+    game.notice(village).is_pledged == (old game).notice(village).is_pledged
+  }
 
   match command {
     :next => {

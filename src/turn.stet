@@ -11,9 +11,9 @@ pub fn Game.advance(edit self) {
 
   // Warnings and pledges stand from week to week, and are lifted when a rumble ends.
   claim if (old @date).turn is :week(_) and @date.turn is not :week(_) {
-    @warnings == all_calm() and @pledges == no_pledges()
+    @notices == no_notices()
   } else {
-    @warnings == old @warnings and @pledges == old @pledges
+    @notices == old @notices
   }
 
   // The taxes go to the works and the chest, in the mayor's shares, and no crown goes missing.
@@ -39,7 +39,7 @@ pub fn Game.advance(edit self) {
   claim Island.sail.calls.size == if (old @date).turn is :council { 0 } else { 1 }
 
   // All else that happens to the islanders is in the two steps that two_mountains.stet covers.
-  claim never uses Island.warn except [Game.pass_week]
+  claim never uses Island.face_week except [Game.pass_week]
   claim never uses Island.suffer except [Game.pass_week]
   claim never uses Island.pay_relief except [Game.pass_week]
   claim never uses Island.look_back except [Game.pass_week]
@@ -77,16 +77,15 @@ fn Game.pass_week(edit self, index: Size) {
 
   // The warnings, the pledges and the chest all stand until the rumble ends.
   claim if @date.turn is :week(_) {
-    @warnings == old @warnings and @pledges == old @pledges and @chest == old @chest
+    @notices == old @notices and @chest == old @chest
   } else {
-    @warnings == all_calm() and @pledges == no_pledges()
+    @notices == no_notices()
   }
 
   // Each village hears its own warning and pledge, and feels the shaking that the mayor was shown.
-  claim before Island.warn(_, village, warning, felt, is_pledged) {
+  claim before Island.face_week(_, village, notice, felt) {
     rumble = (old self).rumble()
-    warning == (old self).warning(village)
-      and is_pledged == (old self).is_pledged(village)
+    notice == (old self).notice(village)
       and felt.season == rumble.season
       and felt.shaking == rumble.weeks[index].shaking
       and felt.roads_worth == (old @worth).roads
@@ -95,7 +94,7 @@ fn Game.pass_week(edit self, index: Size) {
   claim before Island.cross(_, fleet, _, _) { fleet == boats.fleet((old @worth).boats) }
 
   // The boats wait for this week's arrivals at the quay.
-  claim before Island.warn(_, _, _, _, _) { Island.sail never called }
+  claim before Island.face_week(_, _, _, _) { Island.sail never called }
   claim Island.sail.calls.size == 1
 
   shown = bulletin(@rumble(), index, @worth.instruments)
@@ -105,7 +104,7 @@ fn Game.pass_week(edit self, index: Size) {
     roads_worth: @worth.roads,
   }
 
-  responses = warn_villages(edit @island, @warnings, @pledges, conditions)
+  responses = face_week_everywhere(edit @island, @notices, conditions)
   crossings = @island.sail(boats.fleet(@worth.boats))
   left_on_quay = @island.census().quay
   @chronicle.push(Entry {
@@ -113,9 +112,7 @@ fn Game.pass_week(edit self, index: Size) {
     event: :rumbled(WeekRecord { bulletin: shown, responses, crossings, left_on_quay }),
   })
 
-  prove every i, was in (old @island).households {
-    has_heard(was, @island.households[i], @warnings)
-  }
+  prove every i, was in (old @island).households { has_heard(was, @island.households[i], @notices) }
 
   if index + 1 < @rumble().weeks.size {
     @date.turn = :week(index + 1)
@@ -126,13 +123,12 @@ fn Game.pass_week(edit self, index: Size) {
   }
 }
 
-fn warn_villages(
+fn face_week_everywhere(
   edit people: Island,
-  warnings: Warnings,
-  pledges: Pledges,
+  notices: Notices,
   conditions: Conditions,
 ) -> List<Response> {
-  claim has_each_decision(result, warnings, pledges)
+  claim has_each_decision(result, notices)
   claim island.people_in(people.households, :quay)
     == island.people_in((old people).households, :quay) + chronicle.departures_in(result)
   claim island.people_in(people.households, :mainland)
@@ -140,21 +136,20 @@ fn warn_villages(
   claim island.people_in(people.households, :emigrated)
     == island.people_in((old people).households, :emigrated)
   claim people.households.size == (old people).households.size
-  claim every i, was in (old people).households { has_heard(was, people.households[i], warnings) }
+  claim every i, was in (old people).households { has_heard(was, people.households[i], notices) }
 
   var responses = List<Response>()
   for at, village in Village.all {
     invariant people.households.size == (old people).households.size
     invariant every i, was in (old people).households {
       now = people.households[i]
-      if Int(was.family.village) < at { has_heard(was, now, warnings) } else { now == was }
+      if Int(was.family.village) < at { has_heard(was, now, notices) } else { now == was }
     }
 
-    warning = warnings[Int(village)]
-    is_pledged = pledges[Int(village)]
-    departure = people.warn(village, warning, conditions, is_pledged)
+    notice = notices[Int(village)]
+    departure = people.face_week(village, notice, conditions)
     still_home = people.census_of(village).home
-    responses.push(Response { village, warning, is_pledged, departure, still_home })
+    responses.push(Response { village, notice, departure, still_home })
   }
 
   responses
@@ -209,8 +204,7 @@ fn Game.end_rumble(edit self) {
     event: :ended(Outcome { eruption, losses, relief, emigrants, crossings_home, opinions }),
   })
 
-  @warnings = all_calm()
-  @pledges = no_pledges()
+  @notices = no_notices()
 }
 
 // Nobody on the island learns how close a stalled rumble came.

@@ -15,14 +15,14 @@ spec fn is_next_date(volcano: Volcano, before: Date, after: Date) -> Bool {
 }
 
 // Whether the household heard an order earlier in this rumble, or is at home to hear one now.
-spec fn is_under_order(household: Household, warnings: Warnings) -> Bool {
+spec fn is_under_order(household: Household, notices: Notices) -> Bool {
   household.alarm.highest is :evacuate
-    or (household.place is :home and warnings[Int(household.family.village)] is :evacuate)
+    or (household.place is :home and notices[Int(household.family.village)].warning is :evacuate)
 }
 
 // Whether it now remembers just the orders that it has heard, and hasn't yet judged them.
-spec fn has_heard(was: Household, now: Household, warnings: Warnings) -> Bool {
-  (now.alarm.highest is :evacuate) == is_under_order(was, warnings)
+spec fn has_heard(was: Household, now: Household, notices: Notices) -> Bool {
+  (now.alarm.highest is :evacuate) == is_under_order(was, notices)
     and now.family == was.family
     and now.memories == was.memories
     and now.trust == was.trust
@@ -47,12 +47,12 @@ spec fn is_week_lived(game: Game, index: Int, after: Island) -> Bool {
   rumble = game.volcano.years[game.date.year - 1].rumble else return false
   game.island.households.size <= after.households.size and every i, was in game.island.households {
     if index + 1 < rumble.weeks.size {
-      has_heard(was, after.households[i], game.warnings)
+      has_heard(was, after.households[i], game.notices)
     } else {
       remembers_the_rumble(
         was,
         after.households[i],
-        is_under_order(was, game.warnings),
+        is_under_order(was, game.notices),
         rumble.ending,
       )
     }
@@ -65,7 +65,7 @@ spec fn is_true_record(game: Game, entry: Entry) -> Bool {
     :spent(spent) => game.date.turn is :council and spent == game.spending()
     :rumbled(week) => game.date.turn is :week(index)
       and week.bulletin == bulletin(game.rumble(), index, game.worth.instruments)
-      and has_each_decision(week.responses, game.warnings, game.pledges)
+      and has_each_decision(week.responses, game.notices)
       and week.left_on_quay
         == island.people_in(game.island.households, :quay)
           + chronicle.departures_in(week.responses)
@@ -74,14 +74,10 @@ spec fn is_true_record(game: Game, entry: Entry) -> Bool {
   }
 }
 
-spec fn has_each_decision(responses: [Response], warnings: [Warning], pledges: [Bool]) -> Bool {
-  responses.size == warnings.size
-    and responses.size == pledges.size
-    and every at, response in responses {
-      Int(response.village) == at
-        and response.warning == warnings[at]
-        and response.is_pledged == pledges[at]
-    }
+spec fn has_each_decision(responses: [Response], notices: [Notice]) -> Bool {
+  responses.size == notices.size and every at, response in responses {
+    Int(response.village) == at and response.notice == notices[at]
+  }
 }
 
 // How much more the works are worth than a year's wear would have left them.

@@ -11,8 +11,7 @@ fn is_same_term(one: Game, other: Game) -> Bool {
     and one.worth == other.worth
     and one.chest == other.chest
     and one.shares == other.shares
-    and one.warnings == other.warnings
-    and one.pledges == other.pledges
+    and one.notices == other.notices
     and one.has_ever_pledged == other.has_ever_pledged
 }
 

@@ -42,7 +42,9 @@ fn conduct_in(chronicle: [Entry]) -> Conduct {
   // Any watch, order or pledge that the chronicle records is a warning, and nothing else is.
   claim result.has_warned == chronicle.any(entry => {
     entry.event is :rumbled(week)
-      and week.responses.any(response => response.warning is not :calm or response.is_pledged)
+      and week.responses.any(
+        response => response.notice.warning is not :calm or response.notice.is_pledged
+      )
   })
 
   var conduct = Conduct {}, has_ordered = false
@@ -50,7 +52,7 @@ fn conduct_in(chronicle: [Entry]) -> Conduct {
     match entry.event {
       :rumbled(week) => for response in week.responses {
         if not response.is_unbidden() { conduct.has_warned = true }
-        if response.warning is :evacuate { has_ordered = true }
+        if response.notice.warning is :evacuate { has_ordered = true }
       }
       :ended(outcome) => {
         conduct.rumbles += 1

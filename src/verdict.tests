@@ -215,7 +215,7 @@ fn earned_by_the_living(game: Game) -> Int {
   var earned = 0
   for entry in game.chronicle {
     :rumbled(week) = entry.event else continue
-    for response in week.responses.filter(it => it.is_pledged) {
+    for response in week.responses.filter(it => it.notice.is_pledged) {
       rate = if response.village.harvest == week.bulletin.season { 2 } else { 1 }
       earned += rate * response.departure.left
     }

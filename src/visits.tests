@@ -1,11 +1,12 @@
+import ./boats
 import ./household { Family }
 import ./island { Conditions }
-import ./boats
+import ./playing { with_pledge, without_pledge }
 
 test "a household tells of its own years, and a settler of none from before" {
   silva = Family { name: "Silva", village: :dunmere, members: 4, roots: 20, stake: 10 }
   var island = Island([silva])
-  _ = island.warn(:dunmere, :evacuate, Conditions {
+  _ = island.face_week(:dunmere, without_pledge(:evacuate), Conditions {
     season: :spring,
     shaking: :faint,
     roads_worth: 0,
@@ -29,7 +30,7 @@ test "a household says when it was paid or cheated, even after its other memorie
     Island([Family { name: "Silva", village: :dunmere, members: 4, roots: 0, stake: 10 }])
   conditions = Conditions { season: :spring, shaking: :strong, roads_worth: 0 }
   for year in 1..=4 {
-    _ = island.warn(:dunmere, :evacuate, conditions, is_pledged: true)
+    _ = island.face_week(:dunmere, with_pledge(:evacuate), conditions)
     _ = island.pay_relief(if year == 1 { 0 } else { 4 })
     island.look_back(year, none)
     _ = island.stand_down()
