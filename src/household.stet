@@ -30,8 +30,17 @@ pub const no_word = Notice { warning: :calm, is_pledged: false }
 // What a household can see from its own door in one week of a rumble.
 pub data Outlook { notice: Notice, shaking: Shaking, neighbors_gone: Percent, is_harvest: Bool }
 
-// Relief is due to a household that sets out under a pledge, and is unpaid until the chest pays it.
-pub type Relief = not_due | unpaid | paid
+// During a rumble, a household that sets out under a pledge is owed relief until the chest pays it.
+pub type Relief = not_due | owed | paid
+
+// How a household was treated, once the rumble is over and nothing more will be paid.
+pub type Treatment = not_due | paid | cheated
+
+table treatment_after(relief: Relief) -> Treatment {
+  :not_due => :not_due
+  :paid    => :paid
+  :owed    => :cheated
+}
 
 // What a household has been through since the current rumble began.
 pub data Alarm {
@@ -85,11 +94,11 @@ fn Experience.is_of_needless_order(self) -> Bool {
     | :passed_over | :spared
 }
 
-pub data Memory { year: Int, experience: Experience, relief: Relief }
+pub data Memory { year: Int, experience: Experience, treatment: Treatment }
 
 fn Memory.trust_change(self) -> Int {
   usual = @experience.trust_change
-  match @relief {
+  match @treatment {
     :not_due => usual
     :paid => {
       softened = if usual < 0 { -usual.abs().ceil_div(2) } else { usual }
@@ -98,12 +107,12 @@ fn Memory.trust_change(self) -> Int {
       // Thanks never quite make up for a needless order.
       if @experience.is_of_needless_order() { min(thankful, -1) } else { thankful }
     }
-    :unpaid => usual - betrayal
+    :cheated => usual - betrayal
   }
 }
 
 fn Memory.hardship(self) -> Hardship {
-  if @relief is :paid { @experience.hardship.ceil_div(2) } else { @experience.hardship }
+  if @treatment is :paid { @experience.hardship.ceil_div(2) } else { @experience.hardship }
 }
 
 pub type Household {
@@ -134,7 +143,7 @@ pub fn Household.is_resident(self) -> Bool { @place is :home | :quay | :mainland
 
 // A debt to the dead lapses.
 pub fn Household.owed(self) -> Size {
-  if @alarm.relief is not :unpaid or not @is_resident() { return 0 }
+  if @alarm.relief is not :owed or not @is_resident() { return 0 }
   @family.relief_for_leaving(@alarm.has_left_harvest)
 }
 
@@ -160,7 +169,7 @@ fn Household.weight_of(self, warning: Warning) -> Int {
 }
 
 fn Household.believes_pledges(self) -> Bool {
-  not @memories.any(memory => memory.relief is :unpaid)
+  not @memories.any(memory => memory.treatment is :cheated)
 }
 
 fn Household.counts_on_relief(self, outlook: Outlook) -> Bool {
@@ -224,7 +233,7 @@ pub fn Household.face_week(edit self, outlook: Outlook, road_room: Size) {
     is_stuck,
     has_queued: @alarm.has_queued or is_stuck,
     has_left_harvest: is_leaving and outlook.is_harvest,
-    relief: if is_leaving and outlook.notice.is_pledged { :unpaid } else { :not_due },
+    relief: if is_leaving and outlook.notice.is_pledged { :owed } else { :not_due },
   }
 }
 
@@ -274,8 +283,13 @@ fn Household.experience_of_safety(self, seen: Aftermath) -> Experience {
 
 // Whether `later` is this household with one more memory, which is of its own part in the rumble.
 pub spec fn Household.has_judged(self, later: Household, year: Int, seen: Aftermath) -> Bool {
-  later.memories
-    == @memories + [Memory { year, experience: @experience(seen), relief: @alarm.relief }]
+  treatment: Treatment = match @alarm.relief {
+    :not_due => :not_due
+    :paid => :paid
+    :owed => :cheated
+  }
+
+  later.memories == @memories + [Memory { year, experience: @experience(seen), treatment }]
 }
 
 // Judges the mayor on the rumble that has just ended.
@@ -322,7 +336,7 @@ pub fn Household.look_back(edit self, year: Int, seen: Aftermath) {
   claim match (old @alarm).relief {
     :not_due => @trust == usual_trust and @hardship_in(year) == usual.hardship
     :paid => @trust >= usual_trust and @hardship_in(year) <= usual.hardship
-    :unpaid => @trust <= usual_trust and @hardship_in(year) == usual.hardship
+    :owed => @trust <= usual_trust and @hardship_in(year) == usual.hardship
   }
 
   // The paid give the full 3 in thanks, or as much as leaves a needless order costing a point. The
@@ -334,7 +348,7 @@ pub fn Household.look_back(edit self, year: Int, seen: Aftermath) {
     thanks > 0 and @trust == (old @trust + halved + thanks).clamp(0, 100)
   }
 
-  claim if (old @alarm).relief is :unpaid {
+  claim if (old @alarm).relief is :owed {
     @trust == (old @trust + usual.trust_change - 15).clamp(0, 100)
   }
 
@@ -346,7 +360,7 @@ pub fn Household.look_back(edit self, year: Int, seen: Aftermath) {
   // Those who set out or whose village was struck suffer hardship, and nobody else does.
   claim (@hardship_in(year) > 0) == (@place is not :home or seen.is_village_struck)
 
-  memory = Memory { year, experience: @experience(seen), relief: @alarm.relief }
+  memory = Memory { year, experience: @experience(seen), treatment: treatment_after(@alarm.relief) }
   @memories.push(memory)
   @trust = (@trust + memory.trust_change()).clamp(0, 100)
   @alarm = Alarm {}
@@ -357,8 +371,8 @@ pub fn Household.hardship_in(self, year: Int) -> Hardship {
   memory.hardship()
 }
 
-pub fn Household.went_unpaid_in(self, year: Int) -> Bool {
-  @memories.any(memory => memory.year == year and memory.relief is :unpaid)
+pub fn Household.was_cheated_in(self, year: Int) -> Bool {
+  @memories.any(memory => memory.year == year and memory.treatment is :cheated)
 }
 
 // Whether it would rather stay on the mainland than come back and go through it all again.

@@ -194,7 +194,7 @@ pub fn Island.face_week(
   claim every i, before in old @households {
     if before.family.village == village and before.place is :home {
       now = @households[i]
-      now.alarm.relief == if notice.is_pledged and now.place is :quay { :unpaid } else { :not_due }
+      now.alarm.relief == if notice.is_pledged and now.place is :quay { :owed } else { :not_due }
     }
   }
 
@@ -352,7 +352,7 @@ pub fn Island.pay_relief(edit self, chest: Size) -> Payout {
     now = @households[i]
     now == before
       or (before.is_resident()
-        and before.alarm.relief is :unpaid
+        and before.alarm.relief is :owed
         and now.place == before.place
         and now.alarm == Alarm { ..before.alarm, relief: :paid })
   }

@@ -141,7 +141,7 @@ test "debts are paid whole, in the register's order, passing over any that's too
     left: 0,
   }
 
-  expect island.households.map(it => it.alarm.relief) == [:paid, :unpaid, :paid, :unpaid]
+  expect island.households.map(it => it.alarm.relief) == [:paid, :owed, :paid, :owed]
 }
 
 test "a debt to the dead lapses, and doesn't come back in a later rumble" {

@@ -147,13 +147,13 @@ fn expect_true_opinions(told: Str, game: Game, year: Int) {
   var rows = List<Text>(), is_all_peace = true, was_anyone_owed = false
   for village in Village.all {
     // This takes in those who have just emigrated, and leaves out the next year's settlers.
-    reliefs = game.island.households_of(village)
-      .filter_map(it => it.memories.first_where(memory => memory.year == year)?.relief)
-    if reliefs.has(:paid) or reliefs.has(:unpaid) { was_anyone_owed = true }
+    treatments = game.island.households_of(village)
+      .filter_map(it => it.memories.first_where(memory => memory.year == year)?.treatment)
+    if treatments.has(:paid) or treatments.has(:cheated) { was_anyone_owed = true }
     trust = trust_at_end(game, year, village) else continue
     usual = "\"{saying(game.island.mood_in(village) else panic("it's inhabited"))}\""
     if usual != cool_head { is_all_peace = false }
-    words = if usual == cool_head and reliefs.has(:unpaid) { "{grievance}" } else { usual }
+    words = if usual == cool_head and treatments.has(:cheated) { "{grievance}" } else { usual }
     rows.push("{village.title} trust {trust} {words}")
   }
 

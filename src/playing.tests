@@ -94,6 +94,6 @@ pub fn expect_payout(edit game: Game, lines: Str, paid: Str, unpaid: Str, left: 
 // What the dead had been owed.
 pub fn lapsed_debts(game: Game) -> Int {
   game.island.households
-    .filter(it => it.place is :dead and it.alarm.relief is :unpaid)
+    .filter(it => it.place is :dead and it.alarm.relief is :owed)
     .sum(it => it.family.relief_for_leaving(it.alarm.has_left_harvest))
 }

@@ -1,6 +1,6 @@
 // What being paid or cheated does to trust, with the owner's worked cases.
 import ./game { Game }
-import ./household { Relief }
+import ./household { Treatment }
 import ./playing { enter, expect_payout, trust_at_end }
 import ./villages { Village }
 
@@ -18,10 +18,10 @@ test trust_after {
   10, "spend 1 1 1 1; next; evacuate e; pledge e; next; next", :eelhaven   => 66
 }
 
-// The trust of each household whose latest rumble ended with this relief.
-fn trusts_of(game: Game, relief: Relief) -> List<Int> {
+// The trust of each household whose latest rumble ended with this treatment.
+fn trusts_of(game: Game, treatment: Treatment) -> List<Int> {
   game.island.households
-    .filter(it => it.memories.last()?.relief == some(relief))
+    .filter(it => it.memories.last()?.treatment == some(treatment))
     .map(it => Int(it.trust))
 }
 
@@ -44,7 +44,7 @@ test "the paid give thanks, and their unpaid neighbors don't" {
   var game = Game(10)
   _ = enter(edit game, "spend 3 3 3 1; next; evacuate c; pledge c; next; next")
   expect trusts_of(game, :paid) == List.filled(10, 64)
-  expect trusts_of(game, :unpaid) == List.filled(6, 37)
+  expect trusts_of(game, :cheated) == List.filled(6, 37)
 }
 
 test "those who got away on a watch and a pledge give thanks" {

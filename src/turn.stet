@@ -220,7 +220,7 @@ fn opinion_in(island: Island, village: Village, year: Int) -> Opinion? {
     village,
     experience: try island.mood_in(village),
     trust: try island.trust_in(village),
-    was_cheated: island.households_of(village).any(household => household.went_unpaid_in(year)),
+    was_cheated: island.households_of(village).any(household => household.was_cheated_in(year)),
   }
 }
 

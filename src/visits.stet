@@ -1,5 +1,5 @@
 // A walk through a village, to hear what its households remember.
-import ./household { Household, Place, Relief }
+import ./household { Household, Place, Treatment }
 import ./island { Island }
 import ./news
 import ./prose { item, listed, paragraph, people }
@@ -52,15 +52,15 @@ fn describe(household: Household) -> Text {
 fn on_pledges(household: Household) -> Text {
   var said = List<Text>()
   if years_when(household, :paid) is some(years) { said.push("You paid us our relief in {years}.") }
-  if years_when(household, :unpaid) is some(years) {
+  if years_when(household, :cheated) is some(years) {
     said.push("You cheated us in {years}, and we'll never believe a pledge again.")
   }
 
   if said.is_empty() { "" } else { paragraph("\"{said.join(" ")}\"", "    ") }
 }
 
-fn years_when(household: Household, relief: Relief) -> Text? {
-  years = household.memories.filter(it => it.relief == relief).map(it => "{it.year}")
+fn years_when(household: Household, treatment: Treatment) -> Text? {
+  years = household.memories.filter(it => it.treatment == treatment).map(it => "{it.year}")
   if years.is_empty() { return none }
   "{if years.size == 1 { "year" } else { "years" }} {listed(years)}"
 }
