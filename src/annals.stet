@@ -43,8 +43,8 @@ fn write_week(week: WeekRecord) -> Text {
   }
 
   departures = week.responses
-    .filter(response => response.departure.left > 0)
-    .map(response => "{response.departure.left} left {response.village.title}")
+    .filter(response => response.departure.departed > 0)
+    .map(response => "{response.departure.departed} left {response.village.title}")
   sailed = news.passengers(week.crossings)
   moves = if sailed > 0 { departures + ["{sailed} sailed"] } else { departures }
   was_silent = week.responses.all(response => response.is_unbidden())

@@ -16,8 +16,8 @@ fn facts_of(entry: Entry) -> List<Text> {
     :slept => facts.push("slept")
     :rumbled(week) => {
       for response in week.responses {
-        left = response.departure.left
-        if left > 0 { facts.push(" {left} left {response.village.title}") }
+        departed = response.departure.departed
+        if departed > 0 { facts.push(" {departed} left {response.village.title}") }
       }
 
       sailed = week.crossings.sum(trip => trip.passengers)

@@ -7,7 +7,7 @@ pub data Shares { instruments: Share, roads: Share, boats: Share, chest: Share =
   where instruments + roads + boats + chest > 0
 
 // What each of the works is worth.
-pub data Crowns { instruments: Size, roads: Size, boats: Size }
+pub data Worth { instruments: Size, roads: Size, boats: Size }
 
 // Where one year's taxes go.
 pub data Spending { instruments: Size, roads: Size, boats: Size, chest: Size }
@@ -36,13 +36,13 @@ pub fn Shares.divide(self, taxes: Size) -> Spending {
 }
 
 // What the works are worth after a year's wear and this spending.
-pub fn Crowns.renewed(self, spent: Spending) -> Crowns {
+pub fn Worth.renewed(self, spent: Spending) -> Worth {
   // Each work keeps four fifths of its worth, and gains every crown that's spent on it.
   claim result.instruments == @instruments * 4 / 5 + spent.instruments
   claim result.roads == @roads * 4 / 5 + spent.roads
   claim result.boats == @boats * 4 / 5 + spent.boats
 
-  Crowns {
+  Worth {
     instruments: worn(@instruments) + spent.instruments,
     roads: worn(@roads) + spent.roads,
     boats: worn(@boats) + spent.boats,

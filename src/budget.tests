@@ -17,7 +17,7 @@ test "the chest comes last in the rounding, and may take everything" {
 }
 
 test "the works lose a fifth of their worth each year" {
-  worth = Crowns { instruments: 1000, roads: 500, boats: 0 }
+  worth = Worth { instruments: 1000, roads: 500, boats: 0 }
   expect worth.renewed(Spending { instruments: 0, roads: 100, boats: 70, chest: 30 })
-    == Crowns { instruments: 800, roads: 500, boats: 70 }
+    == Worth { instruments: 800, roads: 500, boats: 70 }
 }

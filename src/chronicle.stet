@@ -18,7 +18,7 @@ pub data WeekRecord {
   bulletin: Bulletin,
   responses: List<Response>,
   crossings: List<Crossing>,
-  left_on_quay: Size,
+  still_on_quay: Size,
 }
 
 // What most of a village's households made of a rumble, and their average trust afterward. It
@@ -88,5 +88,5 @@ pub spec fn paid_in(chronicle: [Entry]) -> Int {
 }
 
 pub spec fn departures_in(responses: [Response]) -> Int {
-  responses.sum(response => response.departure.left)
+  responses.sum(response => response.departure.departed)
 }

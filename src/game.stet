@@ -4,7 +4,7 @@ part turn, turn_specs, two_mountains
 
 import random
 import ./boats
-import ./budget { Crowns, Shares, Spending }
+import ./budget { Worth, Shares, Spending }
 import ./chronicle { Bulletin, Entry, Opinion, Outcome, Response, WeekRecord }
 import ./families
 import ./household { Household, Notice, Warning, no_word }
@@ -29,7 +29,7 @@ pub type Game {
   volcano: Volcano,
   pub readonly date: Date,
   pub readonly island: Island,
-  pub readonly worth: Crowns,
+  pub readonly worth: Worth,
   pub readonly chest: Size,
   pub readonly shares: Shares,
   notices: Notices,
@@ -105,7 +105,7 @@ pub fn Game.new(seed: u64) -> Game {
     volcano: Volcano(seed),
     date: Date { year: 1, turn: :council },
     island: Island(founders),
-    worth: Crowns { instruments: 200, roads: 200, boats: 200 },
+    worth: Worth { instruments: 200, roads: 200, boats: 200 },
     chest: 0,
     shares: Shares { instruments: 1, roads: 1, boats: 1 },
     notices: no_notices(),

@@ -22,12 +22,12 @@ test "after every turn, the register agrees with the chronicle" (seed: u64, deci
       match entry.event {
         :founded(arrived) | :settled(arrived) => counted.home += arrived.sum(it => it.members)
         :rumbled(week) => {
-          left = week.responses.sum(response => response.departure.left)
+          departed = week.responses.sum(response => response.departure.departed)
           sailed = week.crossings.sum(trip => trip.passengers)
-          counted.home -= left
-          counted.quay += left - sailed
+          counted.home -= departed
+          counted.quay += departed - sailed
           counted.mainland += sailed
-          expect week.left_on_quay == counted.quay
+          expect week.still_on_quay == counted.quay
           expect week.crossings.all(trip => trip.passengers <= trip.boat.capacity)
         }
         :ended(outcome) => {
@@ -150,7 +150,7 @@ test "each week goes by the mayor's warnings, and by the works that were paid fo
       expect week.crossings.map(trip => trip.boat) == boats.fleet(game.worth.boats)
       expect week.responses.map(response => response.notice) == decision.notices[..]
       expect week.responses.all(
-        it => it.departure.left <= it.village.road_capacity(game.worth.roads)
+        it => it.departure.departed <= it.village.road_capacity(game.worth.roads)
       )
     }
   })
@@ -170,7 +170,7 @@ test "the works gain every crown that the chronicle says was spent" (
       boats = boats * 4 / 5 + spent.boats
     }
 
-    expect game.worth == Crowns { instruments, roads, boats }
+    expect game.worth == Worth { instruments, roads, boats }
   })
 }
 
@@ -271,7 +271,7 @@ test "each entry names the villages and the families that it really happened to"
       match entry.event {
         :rumbled(week) => for response in week.responses {
           was_home = heads_in(before, response.village, it => it.place is :home)
-          expect response.still_home == was_home - response.departure.left
+          expect response.still_home == was_home - response.departure.departed
           if game.date.turn is :week(_) {
             expect response.still_home == heads_in(after, response.village, it => it.place is :home)
             expect response.departure.stuck

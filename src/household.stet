@@ -4,6 +4,7 @@ import ./villages { Percent, Village }
 import ./volcano { Shaking }
 
 pub const first_trust = 70
+pub const largest_household = 7
 
 // The worst hardship of one year, which leaves a household nothing to pay taxes with.
 pub const ruin = 20
@@ -20,7 +21,7 @@ const full_thanks = 3
 pub type Warning = calm | watch | evacuate
 pub type Place = home | quay | mainland | emigrated | dead
 pub type Hardship = Int where 0 <= it <= ruin
-pub type Members = Int where 1 <= it <= 7
+pub type Members = Int where 1 <= it <= largest_household
 
 // What the mayor tells one village: its warning, and whether those who leave are pledged relief.
 pub data Notice { warning: Warning, is_pledged: Bool }

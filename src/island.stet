@@ -1,7 +1,9 @@
 // The register of everyone who has ever belonged to the island, and their comings and goings.
 import random
 import ./boats { Boat, Crossing }
-import ./household { Aftermath, Alarm, Experience, Family, Household, Notice, Outlook, Place, ruin }
+import ./household {
+  Aftermath, Alarm, Experience, Family, Household, Notice, Outlook, Place, largest_household, ruin,
+}
 import ./villages { Village }
 import ./volcano { Eruption, Season, Shaking }
 
@@ -159,7 +161,7 @@ pub fn Island.taxes(self, year: Int) -> Size {
 }
 
 // One village's week: how many people reached the quay, and how many found the road full.
-pub data Departure { left: Size, stuck: Size }
+pub data Departure { departed: Size, stuck: Size }
 
 pub data Conditions { season: Season, shaking: Shaking, roads_worth: Size }
 
@@ -170,8 +172,8 @@ pub fn Island.face_week(
   notice: Notice,
   conditions: Conditions,
 ) -> Departure {
-  claim result.left <= village.road_capacity(conditions.roads_worth)
-  claim people_in(@households, :quay) == people_in(old @households, :quay) + result.left
+  claim result.departed <= village.road_capacity(conditions.roads_worth)
+  claim people_in(@households, :quay) == people_in(old @households, :quay) + result.departed
 
   // Those who go are moved only by the shaking and their own village's warning, pledge and
   // neighbors.
@@ -228,15 +230,15 @@ pub fn Island.face_week(
   }
 
   capacity = village.road_capacity(conditions.roads_worth)
-  var left = 0, stuck = 0
+  var departed = 0, stuck = 0
   for edit household in @households {
     if household.family.village != village or household.place is not :home { continue }
-    household.face_week(outlook, capacity - left)
-    if household.place is :quay { left += household.family.members }
+    household.face_week(outlook, capacity - departed)
+    if household.place is :quay { departed += household.family.members }
     if household.alarm.is_stuck { stuck += household.family.members }
   }
 
-  Departure { left, stuck }
+  Departure { departed, stuck }
 }
 
 fn percent_gone(census: Census) -> villages.Percent {
@@ -336,14 +338,14 @@ fn Debts.add(edit self, crowns: Size) {
 }
 
 // How one rumble's debts were settled, and what was then left in the chest.
-pub data Payout { paid: Debts = Debts {}, unpaid: Debts = Debts {}, left: Size }
+pub data Payout { paid: Debts = Debts {}, unpaid: Debts = Debts {}, in_chest: Size }
 
 pub fn Payout.was_anyone_owed(self) -> Bool { @paid.households + @unpaid.households > 0 }
 
 // Goes down the register, and pays each debt in full if what's left in the chest covers it.
 pub fn Island.pay_relief(edit self, chest: Size) -> Payout {
   // Every crown that leaves the chest cancels a crown of debt, and the rest of the debt is unpaid.
-  claim result.left + result.paid.crowns == chest
+  claim result.in_chest + result.paid.crowns == chest
   claim result.paid.crowns == (old self).owed() - @owed()
   claim result.unpaid.crowns == @owed()
 
@@ -358,17 +360,19 @@ pub fn Island.pay_relief(edit self, chest: Size) -> Payout {
   }
 
   // Nobody goes without while the chest could still pay them.
-  claim every household in @households { household.owed() == 0 or household.owed() > result.left }
+  claim every household in @households {
+    household.owed() == 0 or household.owed() > result.in_chest
+  }
 
-  var payout = Payout { left: chest }
+  var payout = Payout { in_chest: chest }
   for at, edit household in @households {
     invariant payout.unpaid.crowns == @households[..at].sum(it => it.owed())
 
     debt = household.owed()
     if debt == 0 { continue }
-    if debt <= payout.left {
+    if debt <= payout.in_chest {
       household.receive_relief()
-      payout.left -= debt
+      payout.in_chest -= debt
       payout.paid.add(debt)
     } else {
       payout.unpaid.add(debt)
@@ -455,7 +459,9 @@ pub fn Island.stand_down(edit self) -> List<Family> {
 
 // The fleet goes back and forth until it has fetched everyone from the mainland.
 pub fn Island.bring_home(edit self, fleet: [Boat]) -> List<Crossing> {
-  require fleet.any(boat => boat.capacity >= 7)  // Or a large household would wait forever.
+  // A household that fits in no boat would wait forever.
+  require fleet.any(boat => boat.capacity >= largest_household)
+
   claim before Island.cross(_, sailing, _, _) { sailing == fleet }
   claim every i, before in old @households { before.place is :mainland or @households[i] == before }
   claim people_in(@households, :mainland) == 0

@@ -10,29 +10,29 @@ fn family(village: Village, members: household.Members, roots: villages.Percent 
 
 test "a warning moves its own village, and no other" {
   var island = Island([family(:ashgrove, 4), family(:dunmere, 3), family(:ashgrove, 2, roots: 90)])
-  expect island.face_week(:ashgrove, order, spring) == Departure { left: 4, stuck: 0 }
+  expect island.face_week(:ashgrove, order, spring) == Departure { departed: 4, stuck: 0 }
   expect island.census() == Census { home: 5, quay: 4 }
   expect island.census_of(:dunmere) == Census { home: 3 }
 }
 
 test "only the village that's at its harvest is held back" {
   var island = Island([family(:ashgrove, 4), family(:cinderfold, 3)])
-  expect island.face_week(:ashgrove, order, spring).left == 4
-  expect island.face_week(:cinderfold, order, spring).left == 0
+  expect island.face_week(:ashgrove, order, spring).departed == 4
+  expect island.face_week(:cinderfold, order, spring).departed == 0
 }
 
 test "a road carries only so many in a week" {
   var island = Island(List.filled(5, family(:dunmere, 4)))
   bad_roads = Conditions { ..spring, roads_worth: 0 }
-  expect island.face_week(:dunmere, order, bad_roads) == Departure { left: 12, stuck: 8 }
-  expect island.face_week(:dunmere, order, bad_roads) == Departure { left: 8, stuck: 0 }
+  expect island.face_week(:dunmere, order, bad_roads) == Departure { departed: 12, stuck: 8 }
+  expect island.face_week(:dunmere, order, bad_roads) == Departure { departed: 8, stuck: 0 }
 }
 
 test "a household follows its neighbors a week later, with no new warning" {
   var island = Island([family(:dunmere, 7, roots: 0), family(:dunmere, 1, roots: 25)])
   shaken = Conditions { ..spring, shaking: :strong }
-  expect island.face_week(:dunmere, no_word, shaken).left == 7
-  expect island.face_week(:dunmere, no_word, shaken).left == 1
+  expect island.face_week(:dunmere, no_word, shaken).departed == 7
+  expect island.face_week(:dunmere, no_word, shaken).departed == 1
 }
 
 test "those with no seat wait on the quay for next week's boats" {
@@ -113,7 +113,7 @@ test "a needless flight halves a household's taxes, for one year" {
 
 test "a household that sat out an eruption on the far side pays its full tax" {
   var island = Island([family(:dunmere, 4, roots: 85)])
-  expect island.face_week(:dunmere, order, spring) == Departure { left: 0, stuck: 0 }
+  expect island.face_week(:dunmere, order, spring) == Departure { departed: 0, stuck: 0 }
   island.look_back(1, northern)
   expect island.taxes(2) == 4
 }
@@ -138,7 +138,7 @@ test "debts are paid whole, in the register's order, passing over any that's too
   expect island.pay_relief(6) == Payout {
     paid: Debts { households: 2, crowns: 6 },
     unpaid: Debts { households: 2, crowns: 6 },
-    left: 0,
+    in_chest: 0,
   }
 
   expect island.households.map(it => it.alarm.relief) == [:paid, :owed, :paid, :owed]
@@ -149,14 +149,14 @@ test "a debt to the dead lapses, and doesn't come back in a later rumble" {
   living = 40 - island.suffer(northern, edit luck).size
   expect 0 < living < 40
   expect island.pay_relief(100)
-    == Payout { paid: Debts { households: living, crowns: living }, left: 100 - living }
+    == Payout { paid: Debts { households: living, crowns: living }, in_chest: 100 - living }
   island.look_back(1, northern)
-  expect island.pay_relief(100) == Payout { left: 100 }
+  expect island.pay_relief(100) == Payout { in_chest: 100 }
 }
 
 test "an unpaid debt doesn't carry over" {
   var island = owing([4])
-  expect island.pay_relief(3).left == 3
+  expect island.pay_relief(3).in_chest == 3
   island.look_back(1, none)
-  expect island.pay_relief(100) == Payout { left: 100 }
+  expect island.pay_relief(100) == Payout { in_chest: 100 }
 }

@@ -186,7 +186,7 @@ fn end_rumble(edit homes: List<Home>, year: Int, eruption: Eruption?, chest: Int
   Payout {
     paid: Debts { households: paid.size, crowns: paid.sum() },
     unpaid: Debts { households: unpaid.size, crowns: unpaid.sum() },
-    left: chest - paid.sum(),
+    in_chest: chest - paid.sum(),
   }
 }
 
@@ -267,7 +267,7 @@ fn play_both(seed: u64, budgets: [Shares], orders: [[Warning; 5]], pledges: [[Bo
       eruption = if rumble.ending is :erupted(blast) { some(blast) } else { none }
       dead = strike(edit homes, seed, year, eruption)
       payout = end_rumble(edit homes, year, eruption, chest)
-      chest = payout.left
+      chest = payout.in_chest
       ending = game.chronicle.last_where(it => it.event is :ended(_))?.event
       some(:ended(outcome)) = ending else panic("the rumble has ended")
       expect outcome.losses.map(loss => (loss.family, loss.was_on_quay)) == dead

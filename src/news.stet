@@ -38,22 +38,23 @@ fn tell_week(week: WeekRecord) -> Text {
     text.add(paragraph("The boats take {people(passengers(week.crossings))}: {loads.join(", ")}."))
   }
 
-  if week.left_on_quay > 0 {
-    text.add("That leaves {people(week.left_on_quay)} on the open quay.\n")
+  if week.still_on_quay > 0 {
+    text.add("That leaves {people(week.still_on_quay)} on the open quay.\n")
   }
 
   if text.is_empty() { "\nNobody stirs from home.\n" } else { "\n{text}" }
 }
 
 fn tell_response(response: Response) -> Text {
-  (title, left, stuck) = (response.village.title, response.departure.left, response.departure.stuck)
+  (title, departed, stuck) =
+    (response.village.title, response.departure.departed, response.departure.stuck)
   if stuck > 0 {
-    return "{title} sends {people(left)} to the quay. The road is too full for {stuck} more.\n"
+    return "{title} sends {people(departed)} to the quay. The road is too full for {stuck} more.\n"
   }
 
   unbidden = if response.is_unbidden() { ", with no word from you" } else { "" }
-  if left > 0 {
-    return "{title} sends {people(left)} to the quay{unbidden}.\n"
+  if departed > 0 {
+    return "{title} sends {people(departed)} to the quay{unbidden}.\n"
   }
 
   if response.still_home == 0 { return "{title} stands empty.\n" }
@@ -121,12 +122,12 @@ pub fn deaths(losses: [Loss]) -> List<Text> {
 // There's nothing to tell if nobody was owed and the chest is empty.
 pub fn relief(payout: Payout) -> Text? {
   if not payout.was_anyone_owed() {
-    if payout.left == 0 { return none }
-    return "No relief is owed, and the chest keeps its {crowns(payout.left)}."
+    if payout.in_chest == 0 { return none }
+    return "No relief is owed, and the chest keeps its {crowns(payout.in_chest)}."
   }
 
   "Relief paid: {owed_to(payout.paid)}. Unpaid: {owed_to(payout.unpaid)}. "
-    + "That leaves {crowns(payout.left)} in the chest."
+    + "That leaves {crowns(payout.in_chest)} in the chest."
 }
 
 fn owed_to(debts: Debts) -> Text {

@@ -11,8 +11,8 @@ fn family(name: Str, village: Village, members: household.Members) -> Family {
   Family { name, village, members, roots: 50, stake: 20 }
 }
 
-fn response(warning: household.Warning, left: Size, stuck: Size, still_home: Size) -> Text {
-  departure = Departure { left, stuck }
+fn response(warning: household.Warning, departed: Size, stuck: Size, still_home: Size) -> Text {
+  departure = Departure { departed, stuck }
   notice = without_pledge(warning)
   tell_response(Response { village: :dunmere, notice, departure, still_home })
 }
@@ -57,14 +57,14 @@ fn some_crossings() -> List<Crossing> {
 test "a week's news gives each boat's load, and who is left on the quay" {
   dial = Estimate { value: 0, margin: 0 }
   reading = Reading { depth: dial, gas: dial, swelling: dial, bearing: dial }
-  departure = Departure { left: 31, stuck: 0 }
+  departure = Departure { departed: 31, stuck: 0 }
   week = WeekRecord {
     bulletin: Bulletin { season: :spring, week: 1, shaking: :faint, reading },
     responses: [
       Response { village: :dunmere, notice: without_pledge(:evacuate), departure, still_home: 2 },
     ],
     crossings: some_crossings(),
-    left_on_quay: 9,
+    still_on_quay: 9,
   }
 
   expect tell(:rumbled(week)).trim().lines() == [
@@ -78,7 +78,7 @@ test "an eruption's news tells of the dead, the returned and the emigrated" {
   told = tell(:ended(Outcome {
     eruption: Eruption { force: :small, bearing: 0 },
     losses: [Loss { family: family("Rego", :ashgrove, 5), was_on_quay: false }],
-    relief: Payout { left: 0 },
+    relief: Payout { in_chest: 0 },
     emigrants: [family("Lima", :dunmere, 2)],
     crossings_home: some_crossings(),
     opinions: [
@@ -99,9 +99,9 @@ test "an eruption's news tells of the dead, the returned and the emigrated" {
 }
 
 test "relief is news if anyone was owed, or there's anything in the chest" {
-  expect relief(Payout { left: 0 }) is none
-  expect relief(Payout { left: 9 }) == "No relief is owed, and the chest keeps its 9 crowns."
-  expect relief(Payout { unpaid: Debts { households: 1, crowns: 1 }, left: 0 })
+  expect relief(Payout { in_chest: 0 }) is none
+  expect relief(Payout { in_chest: 9 }) == "No relief is owed, and the chest keeps its 9 crowns."
+  expect relief(Payout { unpaid: Debts { households: 1, crowns: 1 }, in_chest: 0 })
     == "Relief paid: none. Unpaid: 1 crown to 1 household. That leaves 0 crowns in the chest."
 }
 

@@ -85,9 +85,9 @@ pub fn trust_at_end(game: Game, year: Int, village: Village) -> Int? {
 }
 
 // Expects these words in the news that the lines bring, and then in the chronicle.
-pub fn expect_payout(edit game: Game, lines: Str, paid: Str, unpaid: Str, left: Int) {
-  report = "Relief paid: {paid}. Unpaid: {unpaid}. That leaves {left} crowns in the chest."
-  expect enter(edit game, lines).contains(report) and game.chest == left
+pub fn expect_payout(edit game: Game, lines: Str, paid: Str, unpaid: Str, in_chest: Int) {
+  report = "Relief paid: {paid}. Unpaid: {unpaid}. That leaves {in_chest} crowns in the chest."
+  expect enter(edit game, lines).contains(report) and game.chest == in_chest
   expect enter(edit game, "chronicle").contains(report)
 }
 

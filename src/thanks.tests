@@ -68,7 +68,7 @@ test "paying people to leave for nothing buys no trust" {
   _ = enter(edit game, "spend 1 1 1 1; next; pledge all; next; next; next")
   some(:rumbled(week)) =
     game.chronicle.last_where(it => it.event is :rumbled(_))?.event else panic("it rumbled")
-  expect week.bulletin.week == 3 and week.responses.sum(it => it.departure.left) == 108
+  expect week.bulletin.week == 3 and week.responses.sum(it => it.departure.departed) == 108
   expect trusts_of(game, :paid) == List.filled(27, 70)
   expect Set.of(trusts_of(game, :not_due)).keys() == [73]
   expect Village.all.all(village => trust_at_end(game, 1, village) == 72)

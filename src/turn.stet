@@ -106,10 +106,10 @@ fn Game.pass_week(edit self, index: Size) {
 
   responses = face_week_everywhere(edit @island, @notices, conditions)
   crossings = @island.sail(boats.fleet(@worth.boats))
-  left_on_quay = @island.census().quay
+  still_on_quay = @island.census().quay
   @chronicle.push(Entry {
     year: @date.year,
-    event: :rumbled(WeekRecord { bulletin: shown, responses, crossings, left_on_quay }),
+    event: :rumbled(WeekRecord { bulletin: shown, responses, crossings, still_on_quay }),
   })
 
   prove every i, was in (old @island).households { has_heard(was, @island.households[i], @notices) }
@@ -174,7 +174,7 @@ fn Game.end_rumble(edit self) {
   // Debts are settled once, from the real chest, after the deaths and before anyone judges.
   claim Island.pay_relief.calls.size == 1
   claim before Island.pay_relief(_, chest) { chest == old @chest }
-  claim last Island.pay_relief returned payout and @chest == payout.left
+  claim last Island.pay_relief returned payout and @chest == payout.in_chest
   claim before Island.suffer(_, _, _) { Island.pay_relief never called }
   claim before Island.look_back(_, _, _) { Island.pay_relief returned _ }
 
@@ -194,7 +194,7 @@ fn Game.end_rumble(edit self) {
   var luck = random.stream(@seed, luck_streams + @date.year)
   losses = if eruption is some(blast) { @island.suffer(blast, edit luck) } else { List<Loss>() }
   relief = @island.pay_relief(@chest)
-  @chest = relief.left
+  @chest = relief.in_chest
   @island.look_back(@date.year, eruption)
   emigrants = @island.stand_down()
   crossings_home = @island.bring_home(boats.fleet(@worth.boats))

@@ -66,7 +66,7 @@ spec fn is_true_record(game: Game, entry: Entry) -> Bool {
     :rumbled(week) => game.date.turn is :week(index)
       and week.bulletin == bulletin(game.rumble(), index, game.worth.instruments)
       and has_each_decision(week.responses, game.notices)
-      and week.left_on_quay
+      and week.still_on_quay
         == island.people_in(game.island.households, :quay)
           + chronicle.departures_in(week.responses)
           - boats.aboard(week.crossings)
@@ -81,7 +81,7 @@ spec fn has_each_decision(responses: [Response], notices: [Notice]) -> Bool {
 }
 
 // How much more the works are worth than a year's wear would have left them.
-spec fn crowns_added(before: Crowns, after: Crowns) -> Int {
+spec fn crowns_added(before: Worth, after: Worth) -> Int {
   worn = before.instruments * 4 / 5 + before.roads * 4 / 5 + before.boats * 4 / 5
   after.instruments + after.roads + after.boats - worn
 }

@@ -217,7 +217,7 @@ fn earned_by_the_living(game: Game) -> Int {
     :rumbled(week) = entry.event else continue
     for response in week.responses.filter(it => it.notice.is_pledged) {
       rate = if response.village.harvest == week.bulletin.season { 2 } else { 1 }
-      earned += rate * response.departure.left
+      earned += rate * response.departure.departed
     }
   }
 
