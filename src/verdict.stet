@@ -24,14 +24,19 @@ table Title    | words: Str {
   cried_wolf   | "the Mayor Who Cried Wolf"
 }
 
-// The name of a mayor who gave a warning.
-table epithet(rescue: Rescue, has_cried_wolf: Bool) -> Title {
-  :needless | false => :lucky
-  :most     | false => :shepherd
-  :part     | false => :diligent
-  :little   | false => :well_meaning
-  :most     | true  => :bell_ringer
-  _         | true  => :cried_wolf
+// How the mayor spoke, over the whole term.
+type Voice = silent | warned | cried_wolf
+
+// The whole rule for the mayor's name.
+table epithet(voice: Voice, rescue: Rescue, has_anyone_died: Bool) -> Title {
+  :silent     | _         | false => :lucky
+  :silent     | _         | true  => :sleeper
+  :warned     | :needless | _     => :lucky
+  :warned     | :most     | _     => :shepherd
+  :warned     | :part     | _     => :diligent
+  :warned     | :little   | _     => :well_meaning
+  :cried_wolf | :most     | _     => :bell_ringer
+  :cried_wolf | _         | _     => :cried_wolf
 }
 
 // What the mayor said. A false alarm is a rumble that had an order and no eruption, and a pledge
@@ -69,6 +74,12 @@ fn conduct_in(chronicle: [Entry]) -> Conduct {
 // A term in which this many people leave for good had no false alarm to spare.
 const exodus = 75
 
+fn voice_of(conduct: Conduct, emigrated: Size) -> Voice {
+  has_cried_wolf =
+    2 * conduct.false_alarms > conduct.rumbles or (conduct.false_alarms > 0 and emigrated >= exodus)
+  if has_cried_wolf { :cried_wolf } else if conduct.has_warned { :warned } else { :silent }
+}
+
 fn title_for(conduct: Conduct, census: Census, unwarned_dead: Size) -> Title {
   // Whatever the mountain did, no name blames or praises the mayor for words that were never said.
   claim if result is :cried_wolf | :bell_ringer { conduct.false_alarms > 0 }
@@ -82,13 +93,7 @@ fn title_for(conduct: Conduct, census: Census, unwarned_dead: Size) -> Title {
   claim if result is :sleeper | :well_meaning { census.dead > 0 }
   claim if result is :lucky { census.dead == 0 }
 
-  has_cried_wolf = 2 * conduct.false_alarms > conduct.rumbles
-    or (conduct.false_alarms > 0 and census.emigrated >= exodus)
-  if conduct.has_warned or has_cried_wolf {
-    return epithet(rescue(census.dead, unwarned_dead), has_cried_wolf)
-  }
-
-  if census.dead == 0 { :lucky } else { :sleeper }
+  epithet(voice_of(conduct, census.emigrated), rescue(census.dead, unwarned_dead), census.dead > 0)
 }
 
 fn decisions_in(chronicle: [Entry]) -> Int {

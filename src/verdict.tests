@@ -35,6 +35,12 @@ test title_after {
   7, 0, 26  => :cried_wolf
 }
 
+test "a silent mayor's name goes only by whether anyone died" {
+  (silent, unwarned_dead) = (Conduct { rumbles: 12 }, each(0, 1, 100))
+  expect title_for(silent, Census { dead: 0 }, unwarned_dead) == :lucky
+  expect title_for(silent, Census { dead: 1 }, unwarned_dead) == :sleeper
+}
+
 test "a false alarm is a rumble with an order in any week, and no eruption" (
   seed: u64,
   orders: [household.Warning; 15],
