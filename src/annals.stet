@@ -1,11 +1,11 @@
 // Writes out the chronicle: what the island did and lost, year by year.
+import ./boats
 import ./budget { Spending }
-import ./chronicle { Entry, Outcome, Response, WeekRecord }
-import ./household { Warning }
+import ./chronicle { Entry, Outcome, WeekRecord }
 import ./island { Island }
-import ./news
+import ./phrases { compass_point }
 import ./prose { columns, heading, item, people }
-import ./villages { Village, compass_point }
+import ./villages { Village }
 
 pub fn write(chronicle: [Entry], island: Island) -> Text {
   var text = heading("The chronicle")
@@ -45,51 +45,31 @@ fn write_week(week: WeekRecord) -> Text {
   departures = week.responses
     .filter(response => response.departure.departed > 0)
     .map(response => "{response.departure.departed} left {response.village.title}")
-  sailed = news.passengers(week.crossings)
+  sailed = boats.passengers(week.crossings)
   moves = if sailed > 0 { departures + ["{sailed} sailed"] } else { departures }
   was_silent = week.responses.all(response => response.is_unbidden())
   if moves.is_empty() and was_silent { return start }
   moved = if moves.is_empty() { "Nobody left" } else { moves.join(", ") }
-  pledged = pledges(week).map(words => ", {words}") else ""
-  start + item("Week {week.bulletin.week} ({orders(week)}{pledged}): {moved}.")
-}
-
-// The week's warnings, with villages by their initials, as in "evacuate AC, watch B".
-pub fn orders(week: WeekRecord) -> Text {
-  given = [Warning.evacuate, Warning.watch].filter_map(warning => {
-    addressed(warning.name, week.responses.filter(response => response.notice.warning == warning))
-  })
-
-  if given.is_empty() { "calm" } else { given.join(", ") }
-}
-
-// The week's pledges, as in "pledge AC", if it had any.
-pub fn pledges(week: WeekRecord) -> Text? {
-  addressed("pledge", week.responses.filter(response => response.notice.is_pledged))
-}
-
-fn addressed(word: Str, told: [Response]) -> Text? {
-  if told.is_empty() { return none }
-  initials = told.map(response => "{response.village.title.first_bytes(1)}").join("")
-  "{word} {if told.size == Village.all.size { "all" } else { initials }}"
+  pledged = phrases.pledges(week).map(words => ", {words}") else ""
+  start + item("Week {week.bulletin.week} ({phrases.orders(week)}{pledged}): {moved}.")
 }
 
 fn write_outcome(outcome: Outcome) -> Text {
   ending = if outcome.eruption is some(eruption) {
     flank = compass_point(eruption.bearing)
-    item("A {eruption.force} ERUPTION on the {flank} flank struck {news.struck_by(eruption)}.")
-      + news.deaths(outcome.losses).map(sentence => item(sentence)).join("")
+    item("A {eruption.force} ERUPTION on the {flank} flank struck {phrases.struck_by(eruption)}.")
+      + phrases.deaths(outcome.losses).map(sentence => item(sentence)).join("")
   } else {
     "  It came to nothing.\n"
   }
 
-  relief = news.relief(outcome.relief).map(sentences => item(sentences)) else ""
-  returned = news.passengers(outcome.crossings_home)
+  relief = phrases.relief(outcome.relief).map(sentences => item(sentences)) else ""
+  returned = boats.passengers(outcome.crossings_home)
   homecoming = if returned > 0 { "  {returned} sailed home.\n" } else { "" }
   ending
     + relief
     + homecoming
-    + (news.emigration(outcome.emigrants).map(sentence => item(sentence)) else "")
+    + (phrases.emigration(outcome.emigrants).map(sentence => item(sentence)) else "")
 }
 
 pub fn census(island: Island) -> Text {

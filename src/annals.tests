@@ -1,5 +1,5 @@
-import arrays
-import ./playing { Decision, play, silence, squeezed, without_pledge }
+import ./playing { Decision, play, squeezed }
+import ./household
 
 // The numbers that a reader should find for the entry, in order and in their own words.
 fn facts_of(entry: Entry) -> List<Text> {
@@ -82,18 +82,4 @@ test "the written census counts each household in its own village and place" (
   }
 
   expect squeezed(census(island)) == "{expected} The island {numbers_for(island.households)}"
-}
-
-fn orders_for(warnings: [Warning; 5]) -> Text {
-  notices = arrays.map(warnings, warning => without_pledge(warning))
-  game = play(7, [Decision { ..silence, notices }], turns: 2)
-  :rumbled(week) = game.chronicle[2].event else panic("island 7 rumbles in its first year")
-  orders(week)
-}
-
-test orders_for {
-  [:calm; 5]                                   => "calm"
-  [:evacuate; 5]                               => "evacuate all"
-  [:watch, :watch, :calm, :watch, :watch]      => "watch ABDE"
-  [:watch, :evacuate, :calm, :calm, :evacuate] => "evacuate BE, watch A"
 }

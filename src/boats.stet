@@ -38,6 +38,9 @@ pub type Crossing { pub readonly boat: Boat, pub readonly passengers: Size }
   // No boat carries more than its capacity.
   claim @passengers <= @boat.capacity
 
+pub fn passengers(crossings: [Crossing]) -> Int { crossings.sum(trip => trip.passengers) }
+
+// The claims count for themselves, and not by `passengers`.
 pub spec fn aboard(crossings: [Crossing]) -> Int { crossings.sum(crossing => crossing.passengers) }
 
 pub fn empty_crossings(boats: [Boat]) -> List<Crossing> {

@@ -1,6 +1,6 @@
-// What a new mayor is told.
+// What a new mayor is told: the welcome, the help and the guide.
+import ./phrases { direction }
 import ./prose { columns, heading, item, paragraph }
-import ./screens { direction }
 import ./villages { Village }
 import ./volcano { Force, climb_per_gas, stall_gas, term_years }
 
@@ -28,6 +28,26 @@ pub fn welcome(seed: u64) -> Text {
         + "Type \"guide\" to learn how to read the mountain, and \"help\" for the commands."
     )
 }
+
+pub const help = """
+    spend 2 1 1        share the taxes among instruments, roads and boats
+    spend 2 1 1 1      the same, with a fourth share for the relief chest
+    watch VILLAGES     tell them to pack, so that they'll obey an order sooner
+    evacuate VILLAGES  order them off the island
+    calm VILLAGES      lift their warning
+    pledge VILLAGES    promise relief from the chest to those who leave
+    unpledge VILLAGES  withdraw the offer, though those who took it are owed
+    next, or Enter     go ahead with the budget, or the warnings and pledges
+    look               show this turn again
+    visit VILLAGES     hear what their households remember
+    census             account for every islander
+    chronicle          read the record of your term so far
+    guide              read the handbook, and see the map
+    resign, or quit    end your term now
+  First letters will do: "e a c" evacuates Ashgrove and Cinderfold, and
+  "watch all" warns all five villages.
+
+  """
 
 pub fn guide() -> Text {
   heading("The mayor's handbook")

@@ -1,33 +1,21 @@
 // Tells the player what has just happened.
-import ./boats { Crossing }
+import ./boats { passengers }
 import ./chronicle { Event, Opinion, Outcome, Response, WeekRecord }
-import ./household { Experience, Family }
-import ./island { Debts, Loss, Payout }
-import ./prose { columns, crowns, listed, paragraph, people }
-import ./villages { Village, compass_point }
+import ./island { Payout }
+import ./phrases { compass_point, saying }
+import ./prose { columns, paragraph, people }
 import ./volcano { Eruption, Force }
 
 pub fn tell(event: Event) -> Text {
   match event {
     :founded(_) | :spent(_) => ""  // The player has already seen these.
-    :settled(settlers) => "\n" + paragraph("Settlers arrive on the ferry: {named(settlers)}.")
+    :settled(settlers) =>
+      "\n" + paragraph("Settlers arrive on the ferry: {phrases.named(settlers)}.")
     :slept => "\nThe mountain sleeps all year, and every harvest comes in.\n"
     :rumbled(week) => tell_week(week)
     :ended(outcome) => tell_outcome(outcome)
   }
 }
-
-// Lists families by village, as in "Silva and Rego of Ashgrove; Lima of Dunmere".
-pub fn named(families: [Family]) -> Text {
-  Village.all
-    .filter_map(village => {
-      names = families.filter(family => family.village == village).map(family => family.name)
-      if names.is_empty() { none } else { some("{listed(names)} of {village.title}") }
-    })
-    .join("; ")
-}
-
-pub fn passengers(crossings: [Crossing]) -> Int { crossings.sum(trip => trip.passengers) }
 
 fn tell_week(week: WeekRecord) -> Text {
   var text = week.responses.map(response => tell_response(response)).join("")
@@ -66,12 +54,12 @@ fn tell_outcome(outcome: Outcome) -> Text {
   var text = if outcome.eruption is some(eruption) {
     tell_eruption(eruption)
       + "\n"
-      + deaths(outcome.losses).map(sentence => paragraph(sentence)).join("")
+      + phrases.deaths(outcome.losses).map(sentence => paragraph(sentence)).join("")
   } else {
     "\nThe shaking fades, and the mountain goes back to sleep.\n"
   }
 
-  if relief(outcome.relief) is some(sentences) { text.add(paragraph(sentences)) }
+  if phrases.relief(outcome.relief) is some(sentences) { text.add(paragraph(sentences)) }
   returned = passengers(outcome.crossings_home)
   trips =
     outcome.crossings_home.count(trip => trip.passengers > 0).with_noun("boatload", "boatloads")
@@ -79,7 +67,7 @@ fn tell_outcome(outcome: Outcome) -> Text {
     text.add("The boats bring {people(returned)} home, in {trips}.\n")
   }
 
-  if emigration(outcome.emigrants) is some(sentence) { text.add(paragraph(sentence)) }
+  if phrases.emigration(outcome.emigrants) is some(sentence) { text.add(paragraph(sentence)) }
   text + tell_opinions(outcome.opinions, outcome.relief)
 }
 
@@ -101,63 +89,8 @@ table spectacle(force: Force) -> Str {
 fn tell_eruption(eruption: Eruption) -> Text {
   "\n{plume}\n\n" + paragraph(
     "THE MOUNTAIN ERUPTS. {spectacle(eruption.force)} the {compass_point(eruption.bearing)} flank. "
-      + "This {eruption.force} eruption strikes {struck_by(eruption)}."
+      + "This {eruption.force} eruption strikes {phrases.struck_by(eruption)}."
   )
-}
-
-pub fn struck_by(eruption: Eruption) -> Text {
-  struck = Village.all.filter(village => village.is_struck_by(eruption))
-  if struck.is_empty() { "no village" } else { listed(struck.map(village => "{village.title}")) }
-}
-
-// A sentence for each place where people died.
-pub fn deaths(losses: [Loss]) -> List<Text> {
-  if losses.is_empty() { return ["Not one life is lost."] }
-  [("at home", false), ("on the quay", true)].filter_map(((place, is_quay)) => {
-    families = losses.filter(loss => loss.was_on_quay == is_quay).map(loss => loss.family)
-    roll_call("Dead {place}", families)
-  })
-}
-
-// There's nothing to tell if nobody was owed and the chest is empty.
-pub fn relief(payout: Payout) -> Text? {
-  if not payout.was_anyone_owed() {
-    if payout.in_chest == 0 { return none }
-    return "No relief is owed, and the chest keeps its {crowns(payout.in_chest)}."
-  }
-
-  "Relief paid: {owed_to(payout.paid)}. Unpaid: {owed_to(payout.unpaid)}. "
-    + "That leaves {crowns(payout.in_chest)} in the chest."
-}
-
-fn owed_to(debts: Debts) -> Text {
-  if debts.households == 0 { return "none" }
-  "{crowns(debts.crowns)} to {debts.households.with_noun("household")}"
-}
-
-pub fn emigration(emigrants: [Family]) -> Text? { roll_call("Gone for good", emigrants) }
-
-fn roll_call(fate: Str, families: [Family]) -> Text? {
-  if families.is_empty() { return none }
-  "{fate}: {people(families.sum(family => family.members))}, of the families {named(families)}."
-}
-
-pub table saying(experience: Experience) -> Str {
-  :left_in_peace      => "The mayor kept a cool head."
-  :fled_unbidden      => "We lost our nerve, and you didn't."
-  :packed_for_nothing => "All that packing, and for what?"
-  :left_on_a_watch    => "We needn't have been so hasty."
-  :ignored_the_order  => "We stayed put, and we were right."
-  :queued_for_nothing => "Days in a queue of carts, and for nothing."
-  :fled_for_nothing   => "All that way, and not a tile out of place."
-  :lost_the_harvest   => "A year's work rotted while we were away."
-  :passed_over        => "It was real enough, but it passed us by."
-  :spared             => "It was real enough, but it wasn't us."
-  :saved              => "The house is gone. Thanks to you, we aren't."
-  :forewarned         => "A hint was enough for us, thank heaven."
-  :should_have_gone   => "You told us. Next time we'll listen."
-  :stranded           => "We tried to go, and there was no way out."
-  :unwarned           => "Where was your order when it mattered?"
 }
 
 fn words_of(opinion: Opinion) -> Str {

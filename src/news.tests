@@ -1,11 +1,12 @@
 import arrays
-import ./boats { Boat }
+import ./boats { Boat, Crossing }
 import ./chronicle { Bulletin }
 import ./game { Game }
-import ./household { Notice }
+import ./household { Family, Notice }
 import ./instruments { Estimate, Reading }
-import ./island { Departure }
+import ./island { Departure, Loss }
 import ./playing { Decision, Decisions, enter, play_by, trust_at_end, without_pledge }
+import ./villages { Village }
 
 fn family(name: Str, village: Village, members: household.Members) -> Family {
   Family { name, village, members, roots: 50, stake: 20 }
@@ -23,24 +24,6 @@ test response {
   :evacuate, 0, 0, 9  => "Dunmere ignores your order, with 9 people still at home.\n"
   :evacuate, 0, 0, 0  => "Dunmere stands empty.\n"
   :evacuate, 20, 9, 9 => "Dunmere sends 20 people to the quay. The road is too full for 9 more.\n"
-}
-
-test "the dead are counted and named, by where they were caught" {
-  losses = [
-    Loss { family: family("Lima", :dunmere, 2), was_on_quay: false },
-    Loss { family: family("Gallo", :dunmere, 1), was_on_quay: true },
-    Loss { family: family("Rego", :ashgrove, 5), was_on_quay: false },
-  ]
-
-  expect deaths(losses) == [
-    "Dead at home: 7 people, of the families Rego of Ashgrove; Lima of Dunmere.",
-    "Dead on the quay: 1 person, of the families Gallo of Dunmere.",
-  ]
-}
-
-test "an eruption names the villages that it strikes" {
-  expect struck_by(Eruption { force: :large, bearing: 320 }) == "Ashgrove and Cinderfold"
-  expect struck_by(Eruption { force: :small, bearing: 177 }) == "no village"
 }
 
 // The Petrel with 17 aboard, the Gannet with 5, and an empty ferry.
@@ -96,13 +79,6 @@ test "an eruption's news tells of the dead, the returned and the emigrated" {
     "",
     "  Ashgrove  trust 45  \"Where was your order when it mattered?\"",
   ]
-}
-
-test "relief is news if anyone was owed, or there's anything in the chest" {
-  expect relief(Payout { in_chest: 0 }) is none
-  expect relief(Payout { in_chest: 9 }) == "No relief is owed, and the chest keeps its 9 crowns."
-  expect relief(Payout { unpaid: Debts { households: 1, crowns: 1 }, in_chest: 0 })
-    == "Relief paid: none. Unpaid: 1 crown to 1 household. That leaves 0 crowns in the chest."
 }
 
 const cool_head = "\"The mayor kept a cool head.\""

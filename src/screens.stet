@@ -2,9 +2,10 @@
 import ./boats
 import ./chronicle { Bulletin }
 import ./game { Game }
-import ./instruments { Margins, Reading }
+import ./instruments { Reading }
+import ./phrases { direction }
 import ./prose { columns, crowns, heading, listed, paragraph }
-import ./villages { Village, compass_point }
+import ./villages { Village }
 import ./volcano { Shaking, climb_per_gas, stall_gas, term_years }
 
 pub fn current(game: Game) -> Text {
@@ -91,8 +92,6 @@ fn readings(bulletins: [Bulletin]) -> Text {
   columns(rows, "rrrrrl")
 }
 
-pub fn direction(degrees: Size) -> Text { "{compass_point(degrees)} {degrees.zero_pad(3)}°" }
-
 // The keeper of the observatory takes the latest reading at face value, and knows nothing more.
 fn keepers_remark(reading: Reading) -> Text {
   if reading.gas.value < stall_gas {
@@ -142,23 +141,3 @@ pub fn pledges(game: Game) -> Text {
   paragraph("Relief is pledged to {names}. The chest holds {crowns(game.chest)}.")
     + paragraph("You owe {owed} so far, and would owe {at_stake} if everyone under a pledge left.")
 }
-
-pub const help = """
-    spend 2 1 1        share the taxes among instruments, roads and boats
-    spend 2 1 1 1      the same, with a fourth share for the relief chest
-    watch VILLAGES     tell them to pack, so that they'll obey an order sooner
-    evacuate VILLAGES  order them off the island
-    calm VILLAGES      lift their warning
-    pledge VILLAGES    promise relief from the chest to those who leave
-    unpledge VILLAGES  withdraw the offer, though those who took it are owed
-    next, or Enter     go ahead with the budget, or the warnings and pledges
-    look               show this turn again
-    visit VILLAGES     hear what their households remember
-    census             account for every islander
-    chronicle          read the record of your term so far
-    guide              read the handbook, and see the map
-    resign, or quit    end your term now
-  First letters will do: "e a c" evacuates Ashgrove and Cinderfold, and
-  "watch all" warns all five villages.
-
-  """

@@ -7,8 +7,8 @@ import ./news
 import ./screens
 import ./underground
 import ./verdict
-import ./visits
 import ./villages { Village }
+import ./visits
 
 const not_in_a_rumble = "The mountain is quiet, and the budget comes first.\n"
 
@@ -111,7 +111,7 @@ fn obey(edit game: Game, command: Command) -> Text {
     :census => annals.census(game.island)
     :chronicle => annals.write(game.chronicle, game.island)
     :guide => handbook.guide()
-    :help => screens.help
+    :help => handbook.help
     :resign => {
       game.resign()
       ""

@@ -1,9 +1,7 @@
 // The chronicle's last part, which sets each of the mayor's decisions beside the truth.
-import ./annals
 import ./chronicle { Entry, WeekRecord }
-import ./news
+import ./phrases { direction }
 import ./prose { columns, heading, item, paragraph }
-import ./screens { direction }
 import ./volcano { Eruption, Magma, Rumble, Volcano, Year, force_of }
 
 // Magma that stalls above this depth was within about a week of erupting.
@@ -34,7 +32,7 @@ fn write_year(number: Int, year: Year, decided: [WeekRecord]) -> Text {
     rows.push(week_row(index + 1, week.magma, decided.get(index)))
 
     // The warnings alone can fill the line, so the pledges go below them.
-    if decided.get(index) is some(record) and annals.pledges(record) is some(pledged) {
+    if decided.get(index) is some(record) and phrases.pledges(record) is some(pledged) {
       rows.push(["", "", "", "", "", pledged])
     }
   }
@@ -60,7 +58,7 @@ fn week_row(number: Int, magma: Magma, record: read WeekRecord?) -> List<Text> {
     "{magma.gas} ({shown.gas.value})",
     "{magma.swelling} ({shown.swelling.value})",
     "{direction(magma.bearing)} ({shown.bearing.value.zero_pad(3)})",
-    annals.orders(week),
+    phrases.orders(week),
   ]
 }
 
@@ -72,7 +70,7 @@ fn write_ending(rumble: Rumble) -> Text {
       last = rumble.weeks[rumble.weeks.size - 1].magma
       averted = Eruption { force: force_of(last.swelling), bearing: last.bearing }
       "A NEAR MISS. The magma stalled just {depth} m down, and nobody ever knew. "
-        + "It would have struck {news.struck_by(averted)}."
+        + "It would have struck {phrases.struck_by(averted)}."
     }
   }
 }

@@ -46,7 +46,3 @@ table wave_danger(force: Force) -> Percent {
 pub fn quay_danger(eruption: Eruption) -> Percent {
   max(Village.eelhaven.danger(eruption), wave_danger(eruption.force))
 }
-
-const compass_points: List<Text> = ["N", "NE", "E", "SE", "S", "SW", "W", "NW"]
-
-pub fn compass_point(degrees: Size) -> Text { compass_points[(2 * degrees + 45) / 90 % 8] }

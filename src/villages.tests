@@ -2,14 +2,6 @@ fn struck_by(eruption: Eruption) -> List<Village> {
   Village.all.filter(village => village.is_struck_by(eruption))
 }
 
-test compass_point {
-  0   => "N"
-  22  => "N"
-  23  => "NE"
-  285 => "W"
-  359 => "N"
-}
-
 test "danger falls off on both sides of the vent, across north too" {
   expect Village.ashgrove.danger(Eruption { force: :small, bearing: 0 }) == 65
   expect Village.ashgrove.danger(Eruption { force: :small, bearing: each(20, 340) }) == 45

@@ -1,7 +1,7 @@
 // A walk through a village, to hear what its households remember.
 import ./household { Household, Place, Treatment }
 import ./island { Island }
-import ./news
+import ./phrases { saying }
 import ./prose { item, listed, paragraph, people }
 import ./villages { Village }
 
@@ -43,7 +43,7 @@ fn describe(household: Household) -> Text {
   if memorable.is_empty() { return "{text}    \"We've had no trouble from you.\"\n" }
   text
     + memorable.last_items(3)
-      .map(it => "    Year {it.year}: \"{news.saying(it.experience)}\"\n")
+      .map(it => "    Year {it.year}: \"{saying(it.experience)}\"\n")
       .join("")
     + on_pledges(household)
 }
