@@ -1,5 +1,5 @@
-import ./playing { Decision, play, squeezed }
 import ./household
+import ./playing { Decision, play, squeezed }
 
 // The numbers that a reader should find for the entry, in order and in their own words.
 fn facts_of(entry: Entry) -> List<Text> {

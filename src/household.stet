@@ -299,10 +299,10 @@ pub fn Household.look_back(edit self, year: Int, seen: Aftermath) {
   claim (old self).has_judged(self, year, seen)
   claim @place == old @place and @alarm == Alarm {}
 
-  // A needless order always costs trust, paid or not, for as long as there's any to lose.
-  claim if (old @alarm).highest is :evacuate and not seen.is_village_struck {
-    @trust < old @trust or @trust == 0
-  }
+  // A needless order always costs trust, paid or not, for as long as there's any to lose. The
+  // claim on relief overlaps this one, which stays as the owner's rule in the owner's words.
+  spec is_needless = (old @alarm).highest is :evacuate and not seen.is_village_struck
+  claim if is_needless { @trust < old @trust or @trust == 0 }
 
   // Nobody holds it against the mayor that they were left in peace.
   claim if (old @alarm).highest is :calm
@@ -331,26 +331,19 @@ pub fn Household.look_back(edit self, year: Int, seen: Aftermath) {
   // It stops believing pledges just when it has itself gone unpaid, and never starts again.
   claim @believes_pledges() == ((old self).believes_pledges() and (old self).owed() == 0)
 
-  // Being paid never leaves it worse off than usual, and being cheated never better.
+  // What each kind of relief does to the usual trust and hardship. The paid give the full 3 in
+  // thanks, or as much as leaves a needless order costing a point. Nobody else gives any.
   spec usual = (old self).experience(seen)
-  spec usual_trust = (old @trust + usual.trust_change).clamp(0, 100)
-  claim match (old @alarm).relief {
-    :not_due => @trust == usual_trust and @hardship_in(year) == usual.hardship
-    :paid => @trust >= usual_trust and @hardship_in(year) <= usual.hardship
-    :owed => @trust <= usual_trust and @hardship_in(year) == usual.hardship
-  }
-
-  // The paid give the full 3 in thanks, or as much as leaves a needless order costing a point. The
-  // cheated give none.
   spec halved = max(usual.trust_change, usual.trust_change.floor_div(2))
-  spec is_needless = (old @alarm).highest is :evacuate and not seen.is_village_struck
   spec thanks = if is_needless { min(3, -1 - halved) } else { 3 }
-  claim if (old @alarm).relief is :paid {
-    thanks > 0 and @trust == (old @trust + halved + thanks).clamp(0, 100)
-  }
-
-  claim if (old @alarm).relief is :owed {
-    @trust == (old @trust + usual.trust_change - 15).clamp(0, 100)
+  claim match (old @alarm).relief {
+    :not_due => @trust == (old @trust + usual.trust_change).clamp(0, 100)
+      and @hardship_in(year) == usual.hardship
+    :owed => @trust == (old @trust + usual.trust_change - 15).clamp(0, 100)
+      and @hardship_in(year) == usual.hardship
+    :paid => @trust == (old @trust + halved + thanks).clamp(0, 100)
+      and thanks > 0
+      and @hardship_in(year) == usual.hardship.ceil_div(2)
   }
 
   // The mayor can't buy trust by paying people to leave a village that was safe.

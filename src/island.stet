@@ -49,13 +49,8 @@ pub type Island { pub readonly households: List<Household>, pub readonly enrolle
   // Until the rumble ends, nobody forgets an order or a full road.
   claim every method except [look_back] {
     every i, before in old @households {
-      if before.alarm.highest is :evacuate { @households[i].alarm.highest is :evacuate }
-    }
-  }
-
-  claim every method except [look_back] {
-    every i, before in old @households {
-      if before.alarm.has_queued { @households[i].alarm.has_queued }
+      (before.alarm.highest is not :evacuate or @households[i].alarm.highest is :evacuate)
+        and (not before.alarm.has_queued or @households[i].alarm.has_queued)
     }
   }
 
@@ -184,40 +179,12 @@ pub fn Island.face_week(
     is_harvest: conditions.season == village.harvest,
   }
 
+  // Only those who are there hear the notice.
   claim every i, before in old @households {
     if before.family.village == village and before.place is :home {
-      now = @households[i]
-      now.place is :home | :quay
-        and before.wants_to_leave(seen) == (now.place is :quay or now.alarm.is_stuck)
-    }
-  }
-
-  // Just those who set out under a pledge are owed relief.
-  claim every i, before in old @households {
-    if before.family.village == village and before.place is :home {
-      now = @households[i]
-      now.alarm.relief == if notice.is_pledged and now.place is :quay { :owed } else { :not_due }
-    }
-  }
-
-  // Only those who are there hear the warning.
-  claim every i, before in old @households {
-    (before.family.village == village and before.place is :home) or @households[i] == before
-  }
-
-  // All of them remember an order, and none imagines one.
-  claim every i, before in old @households {
-    if before.family.village == village and before.place is :home {
-      (@households[i].alarm.highest is :evacuate)
-        == (notice.warning is :evacuate or before.alarm.highest is :evacuate)
-    }
-  }
-
-  // Each one that finds the road full remembers that too.
-  claim every i, before in old @households {
-    if before.family.village == village and before.place is :home {
-      now = @households[i]
-      now.alarm.has_queued == (before.alarm.has_queued or now.alarm.is_stuck)
+      has_faced(before, @households[i], seen)
+    } else {
+      @households[i] == before
     }
   }
 
@@ -239,6 +206,19 @@ pub fn Island.face_week(
   }
 
   Departure { departed, stuck }
+}
+
+// Whether a household that began the week at home has acted on what it saw, and remembers it.
+spec fn has_faced(was: Household, now: Household, seen: Outlook) -> Bool {
+  now.place is :home | :quay
+    and was.wants_to_leave(seen) == (now.place is :quay or now.alarm.is_stuck)
+    // It's owed relief just if it set out under a pledge.
+    and now.alarm.relief
+      == (if seen.notice.is_pledged and now.place is :quay { :owed } else { :not_due })
+    // It remembers an order and a full road, and imagines neither.
+    and (now.alarm.highest is :evacuate)
+      == (seen.notice.warning is :evacuate or was.alarm.highest is :evacuate)
+    and now.alarm.has_queued == (was.alarm.has_queued or now.alarm.is_stuck)
 }
 
 fn percent_gone(census: Census) -> villages.Percent {
@@ -384,10 +364,6 @@ pub fn Island.pay_relief(edit self, chest: Size) -> Payout {
 
 // Has each resident judge the mayor on the rumble that has just ended.
 pub fn Island.look_back(edit self, year: Int, eruption: Eruption?) {
-  claim every i, before in old @households {
-    if before.is_resident() { @households[i].memories.size == before.memories.size + 1 }
-  }
-
   // Each goes by what it has been through itself, and by what it can see from its own village.
   claim every i, before in old @households {
     if before.is_resident() {
@@ -401,6 +377,7 @@ pub fn Island.look_back(edit self, year: Int, eruption: Eruption?) {
   }
 
   // Each one that was needlessly ordered out trusts the mayor less, if it still trusts at all.
+  // No proof needs this. It stays as the owner's rule, said of the real eruption.
   claim every i, before in old @households {
     if before.is_resident()
         and before.alarm.highest is :evacuate

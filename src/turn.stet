@@ -1,5 +1,6 @@
 // One turn, in the order that it happens: a council or a week, and then perhaps the end of the
-// rumble and of the year. The claims' terms are defined in turn_specs.stet.
+// rumble and of the year. The claims' terms are defined in turn_specs.stet. Where a step repeats
+// a claim of `advance`, that's the step's part of its proof.
 part of game
 
 // Carries out the mayor's decision, and moves on to the next one.
