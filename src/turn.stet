@@ -1,6 +1,6 @@
 // One turn, in the order that it happens: a council or a week, and then perhaps the end of the
 // rumble and of the year. The claims' terms are defined in turn_specs.stet. Where a step repeats
-// a claim of `advance`, that's the step's part of its proof.
+// a claim of `advance`, that keeps its proof quick and steady.
 part of game
 
 // Carries out the mayor's decision, and moves on to the next one.
