@@ -51,7 +51,7 @@ These are the rules that SPEC.md, README.md and the in-game `guide` don't give.
 ### The verdict
 - It compares the deaths with those of the same years under a mayor who gives equal shares to the three works, with no chest, warnings or pledges.
 - It reports on relief if a council ever put a crown in the chest, or the mayor ever pledged, even if no week passed under that pledge. Debts that lapsed, or that stood at a resignation, count as neither paid nor unpaid. If anything is owed when the mayor resigns or the input ends, the report ends by saying how much, even if the chest could have paid.
-- The mayor's name goes by the warnings, and here a watch, an order or a pledge is a warning once it has stood for a week. A mayor who gave none is the Sleeper, or the Lucky if nobody died. A mayor has cried wolf after false alarms in more than half of the rumbles, or after any if 75 people or more have emigrated, where a false alarm is a rumble with an order and no eruption. Any other mayor is the Well-Meaning if the deaths are more than two thirds of the other mayor's.
+- The mayor's name goes by the warnings, and here a watch, an order or a pledge is a warning once it has stood for a week, though the chronicle shows what was really said. A mayor who gave none is the Sleeper, or the Lucky if nobody died. A mayor has cried wolf after false alarms in more than half of the rumbles, or after any if 75 people or more have emigrated, where a false alarm is a rumble with an order and no eruption. Any other mayor is the Well-Meaning if the deaths are more than two thirds of the other mayor's.
 
 ### Input and exit codes
 - A mistaken command doesn't use up the turn, and a line of nothing but commas is one.
