@@ -1,8 +1,7 @@
-import arrays
 import ./boats { Boat, Crossing }
 import ./chronicle { Bulletin }
 import ./game { Game }
-import ./household { Family, Notice }
+import ./household { Family }
 import ./instruments { Estimate, Reading }
 import ./island { Departure, Loss }
 import ./playing { Decision, Decisions, enter, play_by, trust_at_end, without_pledge }
@@ -144,10 +143,10 @@ test "after every rumble, each village's news is true to how its own households 
   decisions: Decisions,
 ) {
   // With no warnings, most households stay at home, and would praise the mayor.
-  unwarned = decisions.map(decision => Decision {
-    ..decision,
-    notices: arrays.map(decision.notices, notice => Notice { ..notice, warning: :calm }),
-  })
+  var unwarned = copy decisions
+  for edit decision in unwarned {
+    for edit notice in decision.notices { notice.warning = :calm }
+  }
 
   _ = play_by(seed, each(decisions, unwarned), (edit game) => {
     (year, is_rumbling) = (game.date.year, game.date.turn is :week(_))

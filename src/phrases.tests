@@ -1,5 +1,4 @@
-import arrays
-import ./playing { Decision, play, silence, without_pledge }
+import ./playing { play, silence }
 
 fn loss(name: Str, village: Village, members: household.Members, was_on_quay: Bool) -> Loss {
   Loss { family: Family { name, village, members, roots: 50, stake: 20 }, was_on_quay }
@@ -39,8 +38,9 @@ test compass_point {
 }
 
 fn orders_for(warnings: [Warning; 5]) -> Text {
-  notices = arrays.map(warnings, warning => without_pledge(warning))
-  game = play(7, [Decision { ..silence, notices }], turns: 2)
+  var decision = copy silence
+  for at, warning in warnings { decision.notices[at].warning = warning }
+  game = play(7, [decision], turns: 2)
   :rumbled(week) = game.chronicle[2].event else panic("island 7 rumbles in its first year")
   orders(week)
 }
